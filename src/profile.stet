@@ -1,0 +1,61 @@
+// The cells that a straight line crosses, from one cell's center to another's.
+import ./grid { Cell, Coordinate }
+
+pub data Profile { from: Cell, to: Cell }
+
+// A profile has one more cell than it has steps.
+pub fn Profile.steps(self) -> Coordinate { max((@to.x - @from.x).abs(), (@to.y - @from.y).abs()) }
+
+// Returns the cell that's nearest to the line after this many steps.
+pub fn Profile.cell(self, step: Coordinate) -> Cell {
+  require step <= @steps()
+
+  steps = @steps()
+  if steps == 0 { return @from }
+  Cell { x: nearest(@from.x, @to.x, step, steps), y: nearest(@from.y, @to.y, step, steps) }
+}
+
+// Returns the whole number that's nearest to `step / steps` of the way from `from` to `to`. A tie
+// goes up whichever way the line runs, so that both ends of a link see the same cells.
+fn nearest(from: Coordinate, to: Coordinate, step: Coordinate, steps: Coordinate) -> Coordinate {
+  require step <= steps, steps > 0
+  claim min(from, to) <= result <= max(from, to)
+  claim -steps <= 2 * (from * (steps - step) + to * step - result * steps) < steps
+
+  (2 * (from * (steps - step) + to * step) + steps) / (2 * steps)
+}
+
+// Two different cells that share a side or a corner.
+spec fn are_neighbors(a: Cell, b: Cell) -> Bool {
+  a != b and -1 <= a.x - b.x <= 1 and -1 <= a.y - b.y <= 1
+}
+
+pub proof fn runs_from_end_to_end(profile: Profile) {
+  claim profile.cell(0) == profile.from
+  claim profile.cell(profile.steps()) == profile.to
+}
+
+pub proof fn each_cell_is_next_to_the_one_before(profile: Profile, step: Coordinate) {
+  require 1 <= step <= profile.steps()
+  claim are_neighbors(profile.cell(step - 1), profile.cell(step))
+}
+
+// A profile can't wander around a hill: each cell is within half a cell of the line.
+pub proof fn follows_the_straight_line(profile: Profile, step: Coordinate) {
+  require step <= profile.steps()
+
+  spec steps = profile.steps()
+  spec cell = profile.cell(step)
+  spec east = (cell.x - profile.from.x) * steps - (profile.to.x - profile.from.x) * step
+  spec south = (cell.y - profile.from.y) * steps - (profile.to.y - profile.from.y) * step
+  claim -steps <= 2 * east <= steps and -steps <= 2 * south <= steps
+}
+
+pub proof fn is_the_same_from_either_end(a: Cell, b: Cell, step: Coordinate) {
+  spec out = Profile { from: a, to: b }
+  spec back = Profile { from: b, to: a }
+
+  require step <= out.steps()
+
+  claim back.steps() == out.steps() and back.cell(out.steps() - step) == out.cell(step)
+}

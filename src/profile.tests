@@ -1,0 +1,19 @@
+fn cells_between(from: (Coordinate, Coordinate), to: (Coordinate, Coordinate)) -> List<(Int, Int)> {
+  profile = Profile { from: Cell { x: from.0, y: from.1 }, to: Cell { x: to.0, y: to.1 } }
+  List.filled_by(profile.steps() + 1, step => {
+    cell = profile.cell(step)
+    (Int(cell.x), Int(cell.y))
+  })
+}
+
+test "a profile lists the cells along the line" {
+  expect cells_between((3, 3), (3, 3)) == [(3, 3)]
+  expect cells_between((2, 0), (0, 2)) == [(2, 0), (1, 1), (0, 2)]
+  expect cells_between((0, 0), (5, 2)) == [(0, 0), (1, 0), (2, 1), (3, 1), (4, 2), (5, 2)]
+  expect cells_between((1, 3), (0, 0)) == [(1, 3), (1, 2), (0, 1), (0, 0)]
+}
+
+test "a line between two cells takes the same one in both directions" {
+  expect cells_between((0, 0), (2, 1)) == [(0, 0), (1, 1), (2, 1)]
+  expect cells_between((2, 1), (0, 0)) == [(2, 1), (1, 1), (0, 0)]
+}
