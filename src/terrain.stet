@@ -1,0 +1,69 @@
+// The height of the ground in each cell. All lengths are in meters.
+import parallel
+import extra/perlin
+import ./grid { Cell, Grid }
+
+// These ranges are wider than any real map needs. They keep every result a finite number.
+pub type Length = F64 where 0.1 <= it <= 1_000_000.0, "has to be from 0.1 to 1,000,000 meters"
+pub type Height = F64 where 0.0 <= it <= 100_000.0, "has to be from 0 to 100,000 meters"
+pub type Percent = F64 where 0.0 <= it <= 100.0, "has to be from 0 to 100 percent"
+
+pub data Landscape {
+  seed: u64,
+  relief: Height,         // The ground stays between 0 and this.
+  ridge_spacing: Length,  // About how far apart the ridges are.
+  ridges: Percent,        // At 0 there are only round hills, and at 100 only sharp ridges.
+  roughness: Percent,     // How tall each finer layer of detail is, beside the layer before it.
+}
+
+pub type Terrain { pub readonly grid: Grid, pub readonly cell_size: Length, heights: List<F64> }
+  claim @heights.size == @grid.cell_count()
+
+pub fn Terrain.new(grid: Grid, cell_size: Length, height_of: pure fn(Cell) -> F64) -> Terrain {
+  heights = parallel.filled_by(grid.cell_count(), index => height_of(grid.cell_at(index)))
+  Terrain { grid, cell_size, heights }
+}
+
+pub fn Terrain.height(self, cell: Cell) -> F64 { @heights[@grid.index_of(cell)] }
+
+// If several cells are equally high, this is the first of them, row by row.
+pub fn Terrain.summit(self) -> Cell {
+  @grid.cell_at(@heights.find_max_by(height => height) else panic("a grid has at least one cell"))
+}
+
+// The landscape is laid out in meters, so smaller cells show the same hills in more detail.
+pub fn generate(landscape: Landscape, grid: Grid, cell_size: Length) -> Terrain {
+  Terrain(grid, cell_size, cell => {
+    landscape.height_at(F64(cell.x) * cell_size, F64(cell.y) * cell_size)
+  })
+}
+
+const layer_count = 6
+
+fn Landscape.height_at(self, east: F64, south: F64) -> F64 {
+  // The noise is 0 at its origin for every seed, so the map's corner is set away from there.
+  x = east / @ridge_spacing + 17.3
+  y = south / @ridge_spacing + 41.7
+  gain = @roughness / 100.0
+  noise = perlin.Noise { grid_spacing: 2.0, seed: @seed, octaves: layer_count, gain }
+  hills = (noise.sample(x, y) + 1.0) / 2.0
+  share = @ridges / 100.0
+  @relief * (hills * (1.0 - share) + ridge_level(@seed, gain, x, y) * share)
+}
+
+// Returns a level from 0 to 1. Folding noise at zero makes a sharp crest. Each layer is weighted by
+// the one before it, which leaves the valleys smooth and puts spurs on the high ground.
+fn ridge_level(seed: u64, gain: F64, x: F64, y: F64) -> F64 {
+  var total = 0.0, most = 0.0, amplitude = 1.0, weight = 1.0, grid_spacing = 2.0
+  for layer in 1..=layer_count {
+    noise = perlin.Noise { grid_spacing, seed: seed +% u64(layer), kind: :gradient }
+    crest = (1.0 - noise.sample(x, y).abs()).powi(3) * weight
+    total += crest * amplitude
+    most += amplitude
+    weight = crest.sqrt()
+    amplitude *= gain
+    grid_spacing /= 2.0
+  }
+
+  total / most
+}
