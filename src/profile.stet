@@ -1,5 +1,5 @@
 // The cells that a straight line crosses, from one cell's center to another's.
-import ./grid { Cell, Coordinate }
+import ./grid { Cell, Coordinate, Grid }
 
 pub data Profile { from: Cell, to: Cell }
 
@@ -13,6 +13,41 @@ pub fn Profile.cell(self, step: Coordinate) -> Cell {
   steps = @steps()
   if steps == 0 { return @from }
   Cell { x: nearest(@from.x, @to.x, step, steps), y: nearest(@from.y, @to.y, step, steps) }
+}
+
+// The place where the line passes a cell. It's `lean` of the way from that cell's center to the
+// center of the cell `beside` it, and `along` of the way from the profile's start to its end.
+// `left` is the rest of the way. It isn't `1 - along`, which would round differently from each end.
+pub data Crossing { cell: Cell, beside: Cell, lean: F64, along: F64, left: F64 }
+
+// There's a crossing for each cell between the ends. Neighbors have no such cell, so they get one
+// halfway between them, or else a hop between two large cells would be clear without being tested.
+pub fn Profile.crossing_count(self) -> Coordinate {
+  steps = @steps()
+  if steps <= 1 { steps } else { steps - 1 }
+}
+
+pub fn Profile.crossing(self, index: Coordinate) -> Crossing {
+  require index < @crossing_count()
+
+  steps = @steps()
+  if steps == 1 {
+    return Crossing { cell: @from, beside: @to, lean: 0.5, along: 0.5, left: 0.5 }
+  }
+
+  step = index + 1
+  cell = @cell(step)
+
+  // These say how far the line is from the cell's center, times `steps`. At least one of them is 0.
+  east = @from.x * (steps - step) + @to.x * step - cell.x * steps
+  south = @from.y * (steps - step) + @to.y * step - cell.y * steps
+  Crossing {
+    cell,
+    beside: Cell { x: cell.x + east.sign(), y: cell.y + south.sign() },
+    lean: F64((east + south).abs()) / F64(steps),
+    along: F64(step) / F64(steps),
+    left: F64(steps - step) / F64(steps),
+  }
 }
 
 // Returns the whole number that's nearest to `step / steps` of the way from `from` to `to`. A tie
@@ -58,4 +93,15 @@ pub proof fn is_the_same_from_either_end(a: Cell, b: Cell, step: Coordinate) {
   require step <= out.steps()
 
   claim back.steps() == out.steps() and back.cell(out.steps() - step) == out.cell(step)
+}
+
+pub proof fn no_cell_between_the_ends_is_skipped(profile: Profile, step: Coordinate) {
+  require 0 < step < profile.steps()
+  claim step - 1 < profile.crossing_count()
+    and profile.crossing(step - 1).cell == profile.cell(step)
+}
+
+pub proof fn stays_on_the_map(profile: Profile, grid: Grid, index: Coordinate) {
+  require grid.has(profile.from), grid.has(profile.to), index < profile.crossing_count()
+  claim grid.has(profile.crossing(index).cell) and grid.has(profile.crossing(index).beside)
 }

@@ -17,3 +17,20 @@ test "a line between two cells takes the same one in both directions" {
   expect cells_between((0, 0), (2, 1)) == [(0, 0), (1, 1), (2, 1)]
   expect cells_between((2, 1), (0, 0)) == [(2, 1), (1, 1), (0, 0)]
 }
+
+test "a crossing is exactly on the line" (from: (u8, u8), to: (u8, u8)) {
+  profile = Profile { from: Cell { x: from.0, y: from.1 }, to: Cell { x: to.0, y: to.1 } }
+  for index in 0..profile.crossing_count() {
+    Crossing { cell, beside, lean, along, left } = profile.crossing(index)
+    x = F64(cell.x) + F64(beside.x - cell.x) * lean
+    y = F64(cell.y) + F64(beside.y - cell.y) * lean
+    expect (x - F64(from.0) * left - F64(to.0) * along).abs() < 1e-9
+    expect (y - F64(from.1) * left - F64(to.1) * along).abs() < 1e-9
+  }
+}
+
+test "neighbors have one crossing, and a cell has none with itself" {
+  from = Cell { x: 4, y: 4 }
+  expect Profile { from, to: from }.crossing_count() == 0
+  expect Profile { from, to: Cell { x: 5, y: 3 } }.crossing_count() == 1
+}
