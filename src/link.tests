@@ -1,0 +1,122 @@
+import ./grid { Grid }
+
+// At this frequency the wavelength is 1 m.
+const one_meter: Megahertz = 299.792458
+
+// Returns a single row of cells.
+fn strip(heights: [F64], cell_size: F64) -> Terrain {
+  Terrain(Grid { width: heights.size, height: 1 }, cell_size, cell => heights[cell.x])
+}
+
+fn end_to_end(ground: Terrain, height: Height, frequency: Megahertz = one_meter) -> Link {
+  far_end = Cell { x: ground.grid.width - 1, y: 0 }
+  Link(
+    ground,
+    Antenna { cell: Cell { x: 0, y: 0 }, height },
+    Antenna { cell: far_end, height },
+    frequency,
+  )
+}
+
+test "the zone's radius and the earth's bulge match the handbook formulas" {
+  // In km and GHz, the radius is 17.32 * sqrt(d1 * d2 / (f * d)), and the bulge is d1 * d2 / 17.
+  ground = strip(List.filled(11, 0.0), 1000.0)
+  link = end_to_end(ground, 30.0, 2400.0)
+  expect link.length == 10_000.0
+  expect (link.point(4).zone_radius - 17.67).abs() < 0.01
+  expect (link.point(0).zone_radius - 10.60).abs() < 0.01
+  expect (link.point(4).gap - (30.0 - 25.0 / 17.0)).abs() < 0.01
+}
+
+// The zone's radius is 10 m at the hill, and the sight line is 20 m up.
+fn class_over_hill(height: F64, required: Percent) -> Class {
+  ground = strip([0.0, height, 0.0], 200.0)
+  end_to_end(ground, 20.0).class(required)
+}
+
+test "a rising hill enters the zone, and then cuts the sight line" {
+  expect class_over_hill(13.9, 60.0) == :clear
+  expect class_over_hill(14.1, 60.0) == :partial
+  expect class_over_hill(19.9, 60.0) == :partial
+  expect class_over_hill(20.1, 60.0) == :blocked
+}
+
+test "only the required part of the zone counts" {
+  expect class_over_hill(9.9, 100.0) == :clear
+  expect class_over_hill(10.1, 100.0) == :partial
+  expect class_over_hill(19.9, 0.0) == :clear
+  expect class_over_hill(20.1, 0.0) == :blocked
+}
+
+test "the horizon blocks a long hop over level ground" {
+  // Two 10 m masts can see each other at up to 26.07 km.
+  near = strip(List.filled(27, 0.0), 1000.0)
+  far = strip(List.filled(28, 0.0), 1000.0)
+  expect end_to_end(near, 10.0).class(60.0) == :partial
+  expect end_to_end(far, 10.0).class(60.0) == :blocked
+}
+
+test "a hop between neighboring cells is tested too" {
+  ground = strip([0.0, 0.0], 400.0)
+  expect end_to_end(ground, 5.0).class(60.0) == :partial
+  expect end_to_end(ground, 7.0).class(60.0) == :clear
+}
+
+test "antennas in one cell have nothing between them" {
+  ground = strip([50.0], 30.0)
+  expect end_to_end(ground, 0.0).class(100.0) == :clear
+}
+
+type Place = Int where 0 <= it < 16
+data Mast { x: Place, y: Place, height: u8 }
+
+const square = Grid { width: 16, height: 16 }
+
+fn Mast.antenna(self) -> Antenna {
+  Antenna { cell: Cell { x: @x, y: @y }, height: F64(@height) }
+}
+
+fn hills(seed: u64, relief: Height = 150.0, cell_size: F64 = 200.0) -> Terrain {
+  landscape = terrain.Landscape {
+    seed,
+    relief,
+    ridge_spacing: 1500.0,
+    ridges: 60.0,
+    roughness: 45.0,
+  }
+
+  terrain.generate(landscape, square, cell_size)
+}
+
+test "an even slope blocks nothing" (a: Mast, b: Mast, east: i8, south: i8) {
+  ground = Terrain(square, 30.0, cell => F64(cell.x * east + cell.y * south))
+  from = Antenna { ..a.antenna(), height: 0.1 }
+  to = Antenna { ..b.antenna(), height: 0.1 }
+  expect Link(ground, from, to, one_meter).class(0.0) == :clear
+}
+
+test "a link is exactly the same from either end" (seed: u64, a: Mast, b: Mast, required: Percent) {
+  ground = hills(seed)
+  out = Link(ground, a.antenna(), b.antenna(), one_meter)
+  back = Link(ground, b.antenna(), a.antenna(), one_meter)
+  count = out.point_count()
+  for index in 0..count {
+    expect out.point(index).clearance == back.point(count - 1 - index).clearance
+  }
+
+  expect out.class(required) == back.class(required)
+}
+
+test "a taller mast or a higher frequency is never worse" (seed: u64, a: Mast, b: Mast) {
+  ground = hills(seed)
+  rank = Link(ground, a.antenna(), b.antenna(), 146.0).class(60.0).rank
+  taller = Antenna { ..a.antenna(), height: F64(a.height) + 10.0 }
+  expect Link(ground, taller, b.antenna(), 146.0).class(60.0).rank >= rank
+  expect Link(ground, a.antenna(), b.antenna(), 915.0).class(60.0).rank >= rank
+}
+
+test "the ends of every range give finite clearances" {
+  ground = hills(1, each(0.0, 100_000.0), each(0.1, 1_000_000.0))
+  link = end_to_end(ground, each(0.0, 100_000.0), each(0.003, 3_000_000.0))
+  for index in 0..link.point_count() { expect link.point(index).clearance.is_finite() }
+}
