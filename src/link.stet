@@ -110,6 +110,48 @@ pub fn Link.class(self, required: Percent) -> Class {
   class
 }
 
+// Returns the point with the least clearance, or none if both antennas are in one cell. That
+// needn't be the point with the smallest gap, since the zone is widest in the middle.
+pub fn Link.worst_point(self) -> Point? {
+  claim (result is none) == (@profile.from == @profile.to)
+  claim if result is some(worst) {
+    every index in 0..@point_count() { worst.clearance <= @point(index).clearance }
+  }
+
+  claim if result is some(worst) {
+    any index in 0..@point_count() { identical(worst, @point(index)) }
+  }
+
+  if @point_count() == 0 { return none }
+  var worst = @point(0)
+  for index in 1..@point_count() {
+    invariant every earlier in 0..index { worst.clearance <= @point(earlier).clearance }
+    invariant any earlier in 0..index { identical(worst, @point(earlier)) }
+
+    point = @point(index)
+    if point.clearance < worst.clearance { worst = point }
+  }
+
+  worst
+}
+
+// A row of the table can't contradict itself.
+pub proof fn the_worst_point_explains_the_class(link: Link, required: Percent) {
+  claim if link.class(required) returns class and link.worst_point() returns some(worst) {
+    (class == :blocked) == (worst.clearance <= 0.0)
+      and (class == :partial) == (0.0 < worst.clearance < required)
+  }
+}
+
+pub proof fn less_clearance_is_never_better(tight: Link, roomy: Link, required: Percent) {
+  claim if tight.worst_point() returns some(low)
+      and roomy.worst_point() returns some(high)
+      and tight.class(required) returns tight_class
+      and roomy.class(required) returns roomy_class {
+    if low.clearance <= high.clearance { tight_class.rank <= roomy_class.rank }
+  }
+}
+
 pub proof fn asking_for_less_is_never_worse(link: Link, lower: Percent, higher: Percent) {
   require lower <= higher
   claim if link.class(lower) returns lenient and link.class(higher) returns strict {

@@ -120,3 +120,64 @@ test "the ends of every range give finite clearances" {
   link = end_to_end(ground, each(0.0, 100_000.0), each(0.003, 3_000_000.0))
   for index in 0..link.point_count() { expect link.point(index).clearance.is_finite() }
 }
+
+test "the worst point is deepest in the zone, and needn't be the highest" {
+  // The gaps are 7 m of a 9.4 m radius, and 9 m of a 15.8 m radius.
+  ground = strip([0.0, 13.0, 0.0, 0.0, 0.0, 11.0, 0.0, 0.0, 0.0, 0.0, 0.0], 100.0)
+  worst = end_to_end(ground, 20.0).worst_point() else panic("the ends are apart")
+  expect worst.cell == Cell { x: 5, y: 0 } and worst.distance == 500.0
+  expect (worst.clearance - 56.8).abs() < 0.1
+}
+
+test "exactly the required clearance is enough" {
+  ground = strip([0.0, 14.0, 0.0], 200.0)
+  link = end_to_end(ground, 20.0)
+  worst = link.worst_point() else panic("the ends are apart")
+  expect link.class(worst.clearance) == :clear
+}
+
+// A plain version, from the textbook: it blends the four cells around each point on the line.
+fn model_clearance(ground: Terrain, a: Mast, b: Mast, megahertz: F64) -> F64? {
+  if a.x == b.x and a.y == b.y { return none }
+  start = model_ground(ground, F64(a.x), F64(a.y)) + F64(a.height)
+  end = model_ground(ground, F64(b.x), F64(b.y)) + F64(b.height)
+  length = F64(b.x - a.x).hypot(F64(b.y - a.y)) * ground.cell_size
+  parts = max((b.x - a.x).abs(), (b.y - a.y).abs())
+  var least = F64.infinity()
+  for part in 1..max(parts, 2) {
+    t = F64(part) / F64(max(parts, 2))
+    height = if parts == 1 {
+      (start - F64(a.height) + end - F64(b.height)) / 2.0
+    } else {
+      model_ground(ground, F64(a.x) + F64(b.x - a.x) * t, F64(a.y) + F64(b.y - a.y) * t)
+    }
+
+    (d1, d2) = (t * length, (1.0 - t) * length)
+    bulge = d1 * d2 * 3.0 / (8.0 * 6.371e6)
+    radius = (299_792_458.0 / (megahertz * 1e6) * d1 * d2 / (d1 + d2)).sqrt()
+    least = min(least, (start + (end - start) * t - height - bulge) / radius * 100.0)
+  }
+
+  least
+}
+
+fn model_ground(ground: Terrain, x: F64, y: F64) -> F64 {
+  var height = 0.0
+  for row in 0..16 {
+    for column in 0..16 {
+      weight = max(1.0 - (x - F64(column)).abs(), 0.0) * max(1.0 - (y - F64(row)).abs(), 0.0)
+      height += weight * ground.height(Cell { x: column, y: row })
+    }
+  }
+
+  height
+}
+
+test "the worst clearance matches a plain version" (seed: u64, a: Mast, b: Mast, mhz: Megahertz) {
+  ground = hills(seed)
+  worst = Link(ground, a.antenna(), b.antenna(), mhz).worst_point()
+  match (worst, model_clearance(ground, a, b, mhz)) {
+    (some(point), some(expected)) => expect (point.clearance - expected).abs() < 1e-4
+    (point, expected) => expect point is none and expected is none
+  }
+}
