@@ -1,0 +1,54 @@
+// The named transmitters and receiver stations, as the user gives them.
+import ./grid { Cell, Coordinate, Grid }
+import ./link { Antenna }
+import ./terrain { Height }
+
+pub type Role = transmitter | receiver
+pub data Site { name: Text, role: Role, antenna: Antenna }
+
+pub table Problem | message: Str {
+  bad_form        | "expected NAME,X,Y,HEIGHT"
+  bad_cell        | "X and Y have to be whole numbers of cells"
+  off_map         | "X has to be from 0 to the width less 1, and Y from 0 to the height less 1"
+  bad_height      | "the antenna's height has to be from 0 to 100,000 meters"
+  name_taken      | "another site has that name"
+}
+
+pub data InvalidSite { role: Role, text: Text, problem: Problem }
+
+// Reads sites such as "Bald Knob,120,45,30". The transmitters come first in the result.
+pub fn parse_all(transmitters: [Text], receivers: [Text], grid: Grid) -> List<Site> {
+  var sites = List<Site>()
+  for text in transmitters { add(edit sites, text, :transmitter, grid) }
+  for text in receivers { add(edit sites, text, :receiver, grid) }
+  sites
+}
+
+fn add(edit sites: List<Site>, text: Str, role: Role, grid: Grid) {
+  site = parse(text, role, grid) catch problem { fail InvalidSite { role, text, problem } }
+  if sites.any(other => other.name == site.name) {
+    fail InvalidSite { role, text, problem: :name_taken }
+  }
+
+  sites.push(site)
+}
+
+fn parse(text: Str, role: Role, grid: Grid) -> Site {
+  claim if succeeds { grid.has(result.antenna.cell) }
+
+  fields = text.split(',').map(field => field.trim())
+  [name, x, y, height] = fields else fail Problem.bad_form
+  if name.is_empty() { fail Problem.bad_form }
+
+  cell = Cell { x: parse_coordinate(x), y: parse_coordinate(y) }
+  if not grid.has(cell) { fail Problem.off_map }
+
+  meters = height.to_float() else fail Problem.bad_height
+  antenna = Antenna { cell, height: Height.of(meters) else fail Problem.bad_height }
+  Site { name, role, antenna }
+}
+
+fn parse_coordinate(text: Str) -> Coordinate {
+  number = text.to_int() else fail Problem.bad_cell
+  Coordinate.of(number) else fail Problem.off_map
+}
