@@ -1,0 +1,72 @@
+// The text that the tool prints.
+import unicode
+import ./grid { Cell }
+import ./survey { Hop, Survey }
+
+pub fn terrain_summary(survey: Survey) -> Text {
+  ground = survey.terrain
+  summit = ground.summit()
+  size = "{ground.grid.width} x {ground.grid.height} cells of {ground.cell_size} m"
+  "Terrain: {size}, highest at {cell_text(summit)} ({meters(ground.height(summit))})\n"
+}
+
+pub fn site_table(survey: Survey) -> Text {
+  var rows: List<List<Text>> = [["#", "Site", "Role", "Cell", "Ground", "Antenna"]]
+  for index, site in survey.sites {
+    cell = site.antenna.cell
+    ground = meters(survey.terrain.height(cell))
+    antenna = meters(site.antenna.height)
+    rows.push(["{index + 1}", site.name, site.role.name, cell_text(cell), ground, antenna])
+  }
+
+  unicode.format_table(rows, [:right, :left, :left, :left, :right, :right])
+}
+
+pub fn link_table(survey: Survey, hops: [Hop]) -> Text {
+  var rows: List<List<Text>> = [
+    ["From", "To", "Length", "Class", "Worst cell", "At", "Gap", "Zone", "Clearance"],
+  ]
+  for hop in hops { rows.push(link_row(hop)) }
+
+  radio = survey.radio
+  "Links at {radio.frequency} MHz, which need {radio.required}% of the first Fresnel zone:\n"
+    + unicode.format_table(rows, [
+      :left,
+      :left,
+      :right,
+      :left,
+      :left,
+      :right,
+      :right,
+      :right,
+      :right,
+    ])
+}
+
+fn link_row(hop: Hop) -> List<Text> {
+  var row: List<Text> = [hop.from.name, hop.to.name, kilometers(hop.length), hop.class.title]
+  if hop.worst is some(worst) {
+    row.extend([
+      cell_text(worst.cell),
+      kilometers(worst.distance),
+      meters(worst.gap),
+      meters(worst.zone_radius),
+      clearance_text(worst.clearance),
+    ])
+  } else {
+    row.push("none")
+  }
+
+  row
+}
+
+fn cell_text(cell: Cell) -> Text { "{cell.x},{cell.y}" }
+fn meters(length: F64) -> Text { "{length.to_fixed(1)} m" }
+fn kilometers(length: F64) -> Text { "{(length / 1000.0).to_fixed(2)} km" }
+
+// This rounds down, so that a link that just misses 60% isn't shown as having it.
+fn clearance_text(percent: F64) -> Text { "{((percent * 10.0).floor() / 10.0).to_fixed(1)}%" }
+
+expect clearance_text(59.99) == "59.9%"
+expect clearance_text(60.0) == "60.0%"
+expect clearance_text(-0.01) == "-0.1%"
