@@ -15,6 +15,7 @@ data Options {
   receivers: List<Text>,  // a receiver station, given in the same way
   frequency: Megahertz,  // the frequency
   clearance: Percent = 60.0,  // how much of the first Fresnel zone a clear link needs
+  receiver_height: Height = 10.0,  // the antenna height that the map is drawn for
   width: Side = 640,  // the map's size from west to east
   height: Side = 480,  // the map's size from north to south
   cell_size: Length = 30.0,  // the side of a cell
@@ -30,6 +31,7 @@ Options is cli.Cli {
   receivers as "-r --receiver NAME,X,Y,HEIGHT",
   frequency as "-f --frequency MHZ",
   clearance as "--clearance PERCENT",
+  receiver_height as "--receiver-height METERS",
   width as "--width CELLS",
   height as "--height CELLS",
   cell_size as "--cell-size METERS",
@@ -54,13 +56,17 @@ fn Options.survey(self) -> Survey {
     terrain: terrain.generate(landscape, map, @cell_size),
     radio: Radio { frequency: @frequency, required: @clearance },
     sites,
+    receiver_height: @receiver_height,
   }
 }
 
 fn run(options: Options) {
   area = options.survey()
   hops = area.hops()
-  var sections: List<Text> = [report.terrain_summary(area)]
+  coverage = area.coverage()
+  var sections: List<Text> = [
+    report.terrain_summary(area) + report.coverage_summary(area, coverage),
+  ]
   if not area.sites.is_empty() { sections.push(report.site_table(area)) }
   if not hops.is_empty() { sections.push(report.link_table(area, hops)) }
   io.with_stdout(add => add(sections.join("\n")))

@@ -1,6 +1,8 @@
 // The text that the tool prints.
 import unicode
+import ./coverage { Coverage }
 import ./grid { Cell }
+import ./link { Class }
 import ./survey { Hop, Survey }
 
 pub fn terrain_summary(survey: Survey) -> Text {
@@ -8,6 +10,15 @@ pub fn terrain_summary(survey: Survey) -> Text {
   summit = ground.summit()
   size = "{ground.grid.width} x {ground.grid.height} cells of {ground.cell_size} m"
   "Terrain: {size}, highest at {cell_text(summit)} ({meters(ground.height(summit))})\n"
+}
+
+pub fn coverage_summary(survey: Survey, coverage: Coverage) -> Text {
+  shares = Class.all.reversed().map(class => {
+    share = F64(coverage.classes.count(each => each == class)) / F64(coverage.classes.size)
+    "{(share * 100.0).to_fixed(1)}% {class.title}"
+  })
+
+  "Coverage at {survey.receiver_height} m above the ground: {shares.join(", ")}\n"
 }
 
 pub fn site_table(survey: Survey) -> Text {

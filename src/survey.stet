@@ -1,9 +1,11 @@
 // A terrain with sites on it, and the links between them.
+import ./coverage { Coverage }
 import ./link { Class, Link, Point, Radio }
 import ./site { Site }
-import ./terrain { Terrain }
+import ./terrain { Height, Terrain }
 
-pub data Survey { terrain: Terrain, radio: Radio, sites: List<Site> }
+// `receiver_height` is for the map. A receiver station has a height of its own.
+pub data Survey { terrain: Terrain, radio: Radio, sites: List<Site>, receiver_height: Height }
 
 pub data Hop { from: Site, to: Site, length: F64, class: Class, worst: Point? }
 
@@ -19,4 +21,9 @@ pub fn Survey.hops(self) -> List<Hop> {
   }
 
   hops
+}
+
+pub fn Survey.coverage(self) -> Coverage {
+  transmitters = @sites.filter(site => site.role == :transmitter).map(site => site.antenna)
+  Coverage(@terrain, @radio, transmitters, @receiver_height)
 }
