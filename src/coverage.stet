@@ -1,6 +1,6 @@
 // How well a receiver in each cell of the map would hear the transmitters.
 import parallel
-import ./grid { Grid }
+import ./grid { Cell, Grid }
 import ./link { Antenna, Class, Link, Radio }
 import ./terrain { Height, Terrain }
 
@@ -28,6 +28,8 @@ pub fn Coverage.new(
 
   Coverage { grid, classes }
 }
+
+pub fn Coverage.class(self, cell: Cell) -> Class { @classes[@grid.index_of(cell)] }
 
 fn best_class(terrain: Terrain, radio: Radio, transmitters: [Antenna], receiver: Antenna) -> Class {
   claim every from in transmitters {

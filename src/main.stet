@@ -2,6 +2,7 @@
 import cli
 import io
 import system
+import ./backdrop
 import ./grid { Grid, Side }
 import ./link { Megahertz, Radio }
 import ./report
@@ -11,6 +12,7 @@ import ./terrain { Height, Landscape, Length, Percent }
 
 // Maps where transmitters reach over generated hills, and lists the links between the sites.
 data Options {
+  out: cli.File,  // where to write the map, as a PPM file
   transmitters: List<Text>,  // a transmitter: X and Y in cells from the top left, HEIGHT in meters
   receivers: List<Text>,  // a receiver station, given in the same way
   frequency: Megahertz,  // the frequency
@@ -27,6 +29,7 @@ data Options {
 }
 
 Options is cli.Cli {
+  out as "-o --out FILE",
   transmitters as "-t --transmitter NAME,X,Y,HEIGHT",
   receivers as "-r --receiver NAME,X,Y,HEIGHT",
   frequency as "-f --frequency MHZ",
@@ -64,6 +67,9 @@ fn run(options: Options) {
   area = options.survey()
   hops = area.hops()
   coverage = area.coverage()
+  picture = backdrop.draw(area.terrain, coverage)
+  io.save_or_print(options.out.path(), add => add(picture.to_ppm()))
+
   var sections: List<Text> = [
     report.terrain_summary(area) + report.coverage_summary(area, coverage),
   ]

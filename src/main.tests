@@ -1,10 +1,10 @@
 // These tests run the real main on a simulated machine.
-import server/scenarios { CommandResult, run_command }
+import server/scenarios { CommandResult, read_file_bytes, run_command }
 
 fn with_tool(scene: fn()) { scenarios.run(main, autostart: false, scene) }
 
 // Level ground, 40 km long, where the answers can be worked out by hand.
-const plain = "--relief 0 --width 41 --height 3 --cell-size 1000 -f 299.792458"
+const plain = "-o map.ppm --relief 0 --width 41 --height 3 --cell-size 1000 -f 299.792458"
 
 test "the table has every pair of sites, with its class and its worst point" with scenarios {
   // Halfway along 2, 16 and 18 km, the zone's radius is 22.4, 63.2 and 67.1 m, and the earth's
@@ -44,7 +44,7 @@ test "--clearance sets how much of the zone a link needs" with scenarios {
 }
 
 test "each terrain setting changes the terrain" with scenarios {
-  base = "-f 915 --width 8 --height 8 -r a,3,4,5"
+  base = "-o map.ppm -f 915 --width 8 --height 8 -r a,3,4,5"
   change = each("--seed 2", "--relief 9", "--ridge-spacing 70", "--ridges 5", "--roughness 90")
   with_tool(() => {
     changed = run_command("{base} {change}")
@@ -73,5 +73,25 @@ test "a number that's out of range is refused" with scenarios {
   with_tool(() => {
     result = run_command("{plain} {option} {value}")
     expect result.exit_code == 2 and result.stdout == "" and result.stderr.contains(option)
+  })
+}
+
+type SmallSide = Int where 1 <= it <= 20
+
+test "the PPM body is width times height times three bytes" (width: SmallSide, height: SmallSide)
+    with scenarios {
+  sites = "-t a,0,0,30 -r b,{width - 1},{height - 1},5"
+  header = "P6\n{width} {height}\n255\n"
+  with_tool(() => {
+    expect run_command("-o map.ppm -f 915 --width {width} --height {height} {sites}").exit_code == 0
+    file = read_file_bytes("map.ppm") else panic("the map wasn't written")
+    expect file.strip_prefix(header)?.size == width * height * 3
+  })
+}
+
+test "a map that can't be written is an error" with scenarios {
+  with_tool(() => {
+    result = run_command("{plain} -o missing/map.ppm")
+    expect result.exit_code == 1 and result.stderr.contains("no such file or folder")
   })
 }

@@ -1,0 +1,43 @@
+import ./grid { Grid }
+import ./link { Antenna, Radio }
+
+fn light_on_plane(rise_east: F64, rise_south: F64, cell: Cell = Cell { x: 1, y: 1 }) -> F32 {
+  plane =
+    Terrain(Grid { width: 3, height: 3 }, 1.0, at => F64(at.x) * rise_east + F64(at.y) * rise_south)
+  hillshade(plane, cell)
+}
+
+test "slopes that face north or west are brighter than level ground, and others are darker" {
+  level = light_on_plane(0.0, 0.0)
+  expect light_on_plane(0.1, 0.0) > level and light_on_plane(0.0, 0.1) > level
+  expect light_on_plane(-0.1, 0.0) < level and light_on_plane(0.0, -0.1) < level
+}
+
+test "the edges are lit like the middle" {
+  expect light_on_plane(0.25, 0.5, Cell { x: each(0, 2), y: each(0, 2) })
+    == light_on_plane(0.25, 0.5)
+}
+
+test "in any light, clear cells are green, partly obstructed ones amber and blocked ones gray" (
+  seed: u64,
+) {
+  landscape = terrain.Landscape {
+    seed,
+    relief: 600.0,
+    ridge_spacing: 2000.0,
+    ridges: 60.0,
+    roughness: 50.0,
+  }
+
+  grid = Grid { width: 12, height: 9 }
+  ground = terrain.generate(landscape, grid, 200.0)
+  mast = Antenna { cell: ground.summit(), height: 20.0 }
+  reach = Coverage(ground, Radio { frequency: 146.0, required: 60.0 }, [mast], 10.0)
+  picture = draw(ground, reach)
+  for index, class in reach.classes {
+    pixel = picture.pixel(grid.cell_at(index))
+    (red, green, blue) = (Int(pixel.red), Int(pixel.green), Int(pixel.blue))
+    expect (green > red + 25) == (class == :clear)
+    expect (red > blue + 40) == (class == :partial)
+  }
+}
