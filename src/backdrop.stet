@@ -6,10 +6,10 @@ import ./image { Image }
 import ./link { Class }
 import ./terrain { Terrain }
 
-const clear_color = srgb(0x2fb58c)
-const partial_color = srgb(0xffc23d)
-const valley_color = srgb(0x767c8c)
-const summit_color = srgb(0xe6e2dc)
+const clear_color = srgb(0x35d0a0)
+const partial_color = srgb(0xffc933)
+const valley_color = srgb(0x9097a8)
+const summit_color = srgb(0xf4f1ec)
 
 // How much of a covered cell's color is its class's. The rest is the ground's.
 const tint: F32 = 0.85
@@ -46,7 +46,8 @@ fn hillshade(terrain: Terrain, cell: Cell) -> F32 {
   north = Cell { ..cell, y: max(cell.y - 1, 0) }
   south = Cell { ..cell, y: min(cell.y + 1, terrain.grid.height - 1) }
   normal = vec3(-slope(terrain, west, east), -slope(terrain, north, south), 1.0)
-  shading.mix(ambient_light, 1.0, saturate(normal.dot(toward_sun) / normal.length()))
+  facing = saturate(normal.dot(toward_sun) / normal.length())
+  shading.mix(ambient_light, 1.0, facing * facing)
 }
 
 // `to` is east or south of `from`, or the same cell if the map is only one cell across.

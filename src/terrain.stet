@@ -47,8 +47,12 @@ fn Landscape.height_at(self, east: F64, south: F64) -> F64 {
   gain = @roughness / 100.0
   noise = perlin.Noise { grid_spacing: 2.0, seed: @seed, octaves: layer_count, gain }
   hills = (noise.sample(x, y) + 1.0) / 2.0
+
+  // Without this, the crests would be unnaturally smooth arcs.
+  bend = perlin.Noise { grid_spacing: 0.9, seed: ~@seed, octaves: 3, gain }
+  crests = ridge_level(@seed, gain, x + 0.08 * bend.sample(x, y), y + 0.08 * bend.sample(-y, x))
   share = @ridges / 100.0
-  @relief * (hills * (1.0 - share) + ridge_level(@seed, gain, x, y) * share)
+  @relief * (hills * (1.0 - share) + crests * share)
 }
 
 // Returns a level from 0 to 1. Folding noise at zero makes a sharp crest. Each layer is weighted by

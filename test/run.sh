@@ -18,8 +18,8 @@ expect_text() {
   grep -qF -- "$2" "$1" || { echo "expected '$2' in $1, but got: $(cat "$1")"; exit 1; }
 }
 
-expect_exit 0 "$PROGRAM" -o map.ppm -f 915 -t Knob,294,272,30 -r Farm,100,100,10
-expect_text out 'Knob  Farm  7.78 km  clear'
+expect_exit 0 "$PROGRAM" -o map.ppm -f 915 -t Knob,251,217,30 -r Farm,100,100,10
+expect_text out 'Knob  Farm  5.73 km  clear'
 
 expect_exit 2 "$PROGRAM" -o map.ppm -f 915 -t Knob,640,0,30
 expect_text err 'Knob,640,0,30'
