@@ -21,6 +21,13 @@ pub fn Image.new(grid: Grid, color_of: pure fn(Cell) -> Rgb) -> Image {
 
 pub fn Image.pixel(self, cell: Cell) -> Pixel { @pixels[@grid.index_of(cell)] }
 
+// A mark may hang over the picture's edge, so a place that's outside it is ignored.
+pub fn Image.plot(edit self, x: Int, y: Int, pixel: Pixel) {
+  if 0 <= x < @grid.width and 0 <= y < @grid.height {
+    @pixels[@grid.index_of(Cell { x, y })] = pixel
+  }
+}
+
 pub fn Image.to_ppm(self) -> List<u8> {
   claim result.starts_with(ppm_header(@grid))
   claim result.size - ppm_header(@grid).size == @grid.width * @grid.height * 3

@@ -5,6 +5,7 @@ import system
 import ./backdrop
 import ./grid { Grid, Side }
 import ./link { Megahertz, Radio }
+import ./marks
 import ./report
 import ./site
 import ./survey { Survey }
@@ -26,6 +27,7 @@ data Options {
   ridge_spacing: Length = 4000.0,  // about how far apart the ridges are
   ridges: Percent = 70.0,  // from 0 for round hills to 100 for sharp ridges
   roughness: Percent = 50.0,  // from 0 for smooth ground to 100 for crags
+  no_marks: Bool,  // leave the sites and links off the map
 }
 
 Options is cli.Cli {
@@ -67,7 +69,8 @@ fn run(options: Options) {
   area = options.survey()
   hops = area.hops()
   coverage = area.coverage()
-  picture = backdrop.draw(area.terrain, coverage)
+  var picture = backdrop.draw(area.terrain, coverage)
+  if not options.no_marks { marks.draw(edit picture, area.sites, hops) }
   io.save_or_print(options.out.path(), add => add(picture.to_ppm()))
 
   var sections: List<Text> = [

@@ -95,3 +95,20 @@ test "a map that can't be written is an error" with scenarios {
     expect result.exit_code == 1 and result.stderr.contains("no such file or folder")
   })
 }
+
+test "the map agrees with the table about a station's cell" with scenarios {
+  (green, amber, gray) = ([59, 160, 128], [193, 155, 65], [114, 119, 133])
+  (x, class, color) = each((2, "clear", green), (18, "partially", amber), (40, "blocked", gray))
+  with_tool(() => {
+    result = run_command("{plain} --receiver-height 20 --no-marks -t a,0,1,20 -r b,{x},1,20")
+    expect result.stdout.contains("km  {class}")
+    body = (read_file_bytes("map.ppm") else panic("the map wasn't written")).last_items(41 * 3 * 3)
+    expect body[(41 + x) * 3..][..3].map(byte => Int(byte)) == color
+  })
+}
+
+test "only transmitters give coverage" with scenarios {
+  with_tool(() => {
+    expect run_command("{plain} -r a,0,1,20").stdout.contains("100.0% blocked")
+  })
+}
