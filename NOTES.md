@@ -12,5 +12,16 @@
 3. Asking for less clearance never makes a link or a cell look worse, and a link with less clearance never gets a better class than one with more.
 4. The point that the table names is the worst one on the path.
 5. The map shows each cell's best class from any transmitter, by the same test as the table.
-6. A link is the same from either end.
+6. A link has the same class and clearance from either end.
 7. The PPM body is exactly width times height times three bytes.
+
+## Other rules
+- The ground is tested right under the line, between the two nearest cells' heights. The table names the nearer cell.
+- A link between neighboring cells is tested halfway, and names the first site's cell. Two sites in one cell have a clear link with no worst point.
+- If points tie for the worst, the one nearest the first site is named.
+- The table rounds a clearance down, to a tenth of a percent.
+- Transmitters are listed before receivers. Each name has to be different, and can't be empty or have a comma.
+- With no transmitter, every cell is blocked, and links between receivers are still listed.
+- The terrain is laid out in meters from the top left, so a larger map extends the same hills, and smaller cells show them in more detail.
+- The spec gives no limits. To keep the arithmetic finite, a side is at most 1,000,000 cells, a cell size or ridge spacing is from 0.1 to 1,000,000 m, a height is from 0 to 100,000 m, and a frequency is from 3 kHz to 3 THz.
+- The map replaces any file of that name, and is written before the table. If it can't be, nothing is printed.
