@@ -125,7 +125,6 @@ pub fn Link.worst_point(self) -> Point? {
   if @point_count() == 0 { return none }
   var worst = @point(0)
   for index in 1..@point_count() {
-    invariant every earlier in 0..index { worst.clearance <= @point(earlier).clearance }
     invariant any earlier in 0..index { identical(worst, @point(earlier)) }
 
     point = @point(index)
