@@ -24,7 +24,7 @@ data Options {
   cell_size: Length = 30.0,  // the side of a cell
   seed: u64 = 1,  // chooses the terrain
   relief: Height = 500.0,  // the most that the ground can rise
-  ridge_spacing: Length = 4000.0,  // about how far apart the ridges are
+  ridge_spacing: Length = 8000.0,  // about how far apart the ridges are
   ridges: Percent = 70.0,  // from 0 for round hills to 100 for sharp ridges
   roughness: Percent = 50.0,  // from 0 for smooth ground to 100 for crags
   no_marks: Bool,  // leave the sites and links off the map

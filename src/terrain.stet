@@ -41,9 +41,10 @@ pub fn generate(landscape: Landscape, grid: Grid, cell_size: Length) -> Terrain 
 const layer_count = 6
 
 fn Landscape.height_at(self, east: F64, south: F64) -> F64 {
-  // The noise is 0 at its origin for every seed, so the map's corner is set away from there.
-  x = east / @ridge_spacing + 17.3
-  y = south / @ridge_spacing + 41.7
+  // In the noise's own units, ridges are about 2 apart. It's 0 at its origin for every seed, so the
+  // map's corner is set away from there.
+  x = 2.0 * east / @ridge_spacing + 17.3
+  y = 2.0 * south / @ridge_spacing + 41.7
   gain = @roughness / 100.0
   noise = perlin.Noise { grid_spacing: 2.0, seed: @seed, octaves: layer_count, gain }
   hills = (noise.sample(x, y) + 1.0) / 2.0
