@@ -43,13 +43,14 @@ The model is geometry alone, over an earth of 4/3 its real radius. It has no tre
 
 ## What's proved
 These hold for every call that returns.
-- A profile runs from the transmitter's cell to the target's, and each cell is next to the one before it. It stays within half a cell of the straight line, and has the same cells from either end.
-- A link has a point for every cell between its ends. Given the clearance at each point, it's blocked exactly when one is 0 or less, and partially obstructed exactly when all are above 0 and one is under the required percentage.
+- A profile runs from the transmitter's cell to the target's, and each cell is next to the one before it. It stays within half a cell of the straight line, has the same cells from either end, and offers a point to test at every cell between them.
+- Given the clearance at each of a link's points, it's blocked exactly when one is 0 or less, and partially obstructed exactly when all are above 0 and one is under the required percentage.
 - A link with less clearance never gets a better class than one with more, and requiring less never makes a link's class worse.
 - The worst point is one of the link's points, none has less clearance, and it agrees with the link's class.
-- Each cell's coverage is the best class of its links to the transmitters.
+- Each cell's coverage is the best of the classes that it gets from the transmitters.
 - The encoded PPM is its header and then exactly width x height x 3 bytes.
 
 ## What's only tested
 - The clearance itself: the ground's height, the earth's bulge and the zone's radius. They're compared with handbook values and with a plain version, and from both ends of a link. That a clearance is a number at all is checked at run time.
+- That the map and the table give each link the right antennas, frequency and percentage, and so agree.
 - The terrain, reading the options, the printed table, the map's colors and marks, the PPM header's text and saving the file.
