@@ -136,35 +136,30 @@ test "exactly the required clearance is enough" {
   expect link.class(worst.clearance) == :clear
 }
 
-// A plain version, from the textbook: it blends the four cells around each point on the line.
-fn model_clearance(ground: Terrain, a: Mast, b: Mast, megahertz: F64) -> F64? {
-  if a.x == b.x and a.y == b.y { return none }
-  start = model_ground(ground, F64(a.x), F64(a.y)) + F64(a.height)
-  end = model_ground(ground, F64(b.x), F64(b.y)) + F64(b.height)
-  length = F64(b.x - a.x).hypot(F64(b.y - a.y)) * ground.cell_size
-  parts = max((b.x - a.x).abs(), (b.y - a.y).abs())
-  var least = F64.infinity()
-  for part in 1..max(parts, 2) {
-    t = F64(part) / F64(max(parts, 2))
-    height = if parts == 1 {
-      (start - F64(a.height) + end - F64(b.height)) / 2.0
-    } else {
-      model_ground(ground, F64(a.x) + F64(b.x - a.x) * t, F64(a.y) + F64(b.y - a.y) * t)
-    }
+// A plain version, from the textbook, which can look at any point of a path. `ground` has the
+// heights where the line passes each cell, and `start` and `end` are the antennas' altitudes.
+data ModelPath { ground: List<F64>, start: F64, end: F64, length: F64, megahertz: F64 }
 
-    (d1, d2) = (t * length, (1.0 - t) * length)
-    bulge = d1 * d2 * 3.0 / (8.0 * 6.371e6)
-    radius = (299_792_458.0 / (megahertz * 1e6) * d1 * d2 / (d1 + d2)).sqrt()
-    least = min(least, (start + (end - start) * t - height - bulge) / radius * 100.0)
+fn ModelPath.new(ground: Terrain, a: Antenna, b: Antenna, megahertz: F64) -> ModelPath {
+  (east, south) = (b.cell.x - a.cell.x, b.cell.y - a.cell.y)
+  parts = max(east.abs(), south.abs())
+  ModelPath {
+    ground: List.filled_by(parts + 1, part => {
+      t = F64(part) / F64(parts)
+      model_ground(ground, F64(a.cell.x) + F64(east) * t, F64(a.cell.y) + F64(south) * t)
+    }),
+    start: ground.height(a.cell) + a.height,
+    end: ground.height(b.cell) + b.height,
+    length: F64(east).hypot(F64(south)) * ground.cell_size,
+    megahertz,
   }
-
-  least
 }
 
+// This blends the four cells around a point.
 fn model_ground(ground: Terrain, x: F64, y: F64) -> F64 {
   var height = 0.0
-  for row in 0..16 {
-    for column in 0..16 {
+  for row in 0..ground.grid.height {
+    for column in 0..ground.grid.width {
       weight = max(1.0 - (x - F64(column)).abs(), 0.0) * max(1.0 - (y - F64(row)).abs(), 0.0)
       height += weight * ground.height(Cell { x: column, y: row })
     }
@@ -173,11 +168,102 @@ fn model_ground(ground: Terrain, x: F64, y: F64) -> F64 {
   height
 }
 
-test "the worst clearance matches a plain version" (seed: u64, a: Mast, b: Mast, mhz: Megahertz) {
-  ground = hills(seed)
-  worst = Link(ground, a.antenna(), b.antenna(), mhz).worst_point()
-  match (worst, model_clearance(ground, a, b, mhz)) {
-    (some(point), some(expected)) => expect (point.clearance - expected).abs() < 1e-4
-    (point, expected) => expect point is none and expected is none
+fn ModelPath.part_length(self) -> F64 { @length / F64(@ground.size - 1) }
+
+fn ModelPath.gap(self, distance: F64) -> F64 {
+  position = distance / @part_length()
+  part = position.floor().to_int_clamped(0, @ground.size - 2)
+  height = @ground[part] + (@ground[part + 1] - @ground[part]) * (position - F64(part))
+  bulge = distance * (@length - distance) * 3.0 / (8.0 * 6.371e6)
+  @start + (@end - @start) * distance / @length - height - bulge
+}
+
+fn ModelPath.zone_radius(self, distance: F64) -> F64 {
+  (299_792_458.0 / (@megahertz * 1e6) * distance * (@length - distance) / @length).sqrt()
+}
+
+fn ModelPath.clearance(self, distance: F64) -> F64 {
+  100.0 * @gap(distance) / @zone_radius(distance)
+}
+
+// Returns evenly spaced distances, including both limits.
+fn spread(low: F64, high: F64, parts: Int) -> List<F64> {
+  List.filled_by(parts + 1, part => low + (high - low) * F64(part) / F64(parts))
+}
+
+// This knows nothing of where a worst point can be. It samples each straight piece of ground, and
+// then closes in on the worst sample.
+fn ModelPath.least_clearance(self) -> F64 {
+  var least = F64.infinity()
+  for part in 0..@ground.size - 1 {
+    var low = max(F64(part) * @part_length(), 0.01)
+    var high = min(F64(part + 1) * @part_length(), @length - 0.01)
+    for _ in 0..8 {
+      samples = spread(low, high, 32)
+      worst = samples.find_min_by(distance => @clearance(distance)) else panic("there are samples")
+      least = min(least, @clearance(samples[worst]))
+      (low, high) = (samples[max(worst - 1, 0)], samples[min(worst + 1, 32)])
+    }
   }
+
+  least
+}
+
+// These run from far under the distance to a handheld's worst point to far over the horizon.
+const cell_sizes = [0.1, 3.0, 30.0, 200.0, 2000.0, 9000.0, 40_000.0]
+
+test "the worst point is the worst anywhere on the path" (
+  seed: u64,
+  a: Mast,
+  b: Mast,
+  mhz: Megahertz,
+) {
+  ground = hills(seed, cell_size: each(cell_sizes))
+  link = Link(ground, a.antenna(), b.antenna(), mhz)
+  expect (link.worst_point() is none) == (a.x == b.x and a.y == b.y)
+  worst = link.worst_point() else return
+
+  model = ModelPath(ground, a.antenna(), b.antenna(), mhz)
+  expect (worst.clearance - model.least_clearance()).abs() < 1e-4
+  expect (worst.clearance - model.clearance(worst.distance)).abs() < 1e-4
+  expect (worst.gap - model.gap(worst.distance)).abs() < 1e-6
+  expect (worst.zone_radius - model.zone_radius(worst.distance)).abs() < 1e-6
+
+  position = worst.distance / model.part_length()
+  nearest = [position - 1e-9, position + 1e-9].map(step => step.round().to_int_clamped())
+  expect nearest.any(step => link.profile.cell(step) == worst.cell)
+}
+
+type Heights = List<u8> where 2 <= it.size <= 5
+
+test "no class hides ground that's in the way" (heights: Heights, from: u8, to: u8) {
+  ground = strip(heights.map(height => F64(height)), each(cell_sizes))
+  a = Antenna { cell: Cell { x: 0, y: 0 }, height: F64(from) / 2.0 }
+  b = Antenna { cell: Cell { x: heights.size - 1, y: 0 }, height: F64(to) / 2.0 }
+  class = Link(ground, a, b, 146.0).class(60.0)
+  model = ModelPath(ground, a, b, 146.0)
+  for distance in spread(0.01, model.length - 0.01, 600) {
+    gap = model.gap(distance)
+    if gap < 0.6 * model.zone_radius(distance) { expect class != :clear }
+    if gap <= 0.0 { expect class == :blocked }
+  }
+}
+
+type CellCount = Int where 1 <= it <= 100
+
+test "a level hop's clearance doesn't depend on the cell size" (
+  from: u8,
+  to: u8,
+  steps: CellCount,
+  mhz: Megahertz,
+) {
+  length = each(10.0, 300.0, 27_000.0, 400_000.0)
+  clearances = [1, steps].map(count => {
+    ground = strip(List.filled(count + 1, 0.0), length / F64(count))
+    a = Antenna { cell: Cell { x: 0, y: 0 }, height: F64(from) / 2.0 }
+    b = Antenna { cell: Cell { x: count, y: 0 }, height: F64(to) / 2.0 }
+    (Link(ground, a, b, mhz).worst_point() else panic("the ends are apart")).clearance
+  })
+
+  expect (clearances[0] - clearances[1]).abs() < 1e-4
 }
