@@ -1,23 +1,25 @@
 # Notes
 
 ## Open questions
-- What is the percentage in "A lower clearance percentage never gets a better class than a higher one"? It's read as the clearance that a path has: one with 30% of the zone free is never classed above one with 70%. Read as the configured percentage, it would contradict the sentence before it, since asking for less of the zone can only turn a partial link into a clear one. Rule 3 covers both percentages.
-- Which pairs are "station-to-station links"? The table has every pair of sites, transmitters and receivers alike, so that it shows both a repeater's reach and the hops between stations.
-- Does the earth curve? The spec doesn't say. It does here, at the usual 4/3 of its radius, because a flat earth calls long hops clear that aren't.
-- How high is the receiver in a cell that has no station? It's an option, and 10 m unless it's given.
+- How is the worst point's "nearest cell" measured on a slanting path? It's read as along the path, to where the line passes each of the profile's cells. That's the cell that holds the point whenever the profile has that cell. Otherwise the next cell's center can be slightly nearer on the map.
 
 ## Rules that must always hold
 1. A profile runs from the transmitter's cell to the target's cell, and each cell is next to the one before it.
-2. A link is partially obstructed only when its sight line is open but terrain enters the configured part of the Fresnel zone. It's never called clear when terrain does either.
+2. A link is partially obstructed only when its sight line is open but terrain enters the configured part of the Fresnel zone. A link or a cell is never clear when ground anywhere on its path enters that part, and is blocked when ground anywhere reaches the sight line. Only the centimeter next to each antenna is left out.
 3. Asking for less clearance never makes a link or a cell look worse, and a link with less clearance never gets a better class than one with more.
-4. The point that the table names is the worst one on the path.
+4. The point that the table names is the worst one anywhere on the path, to within 0.001 of a percentage point.
 5. The map shows each cell's best class from any transmitter, by the same test as the table.
 6. A link has the same class and clearance from either end.
 7. The PPM body is exactly width times height times three bytes.
+8. On level ground, a hop's clearance doesn't depend on the cell size.
 
 ## Other rules
-- The ground is tested right under the line, between the two nearest cells' heights. The table names the nearer cell.
-- A link between neighboring cells is tested halfway, and names the first site's cell. Two sites in one cell have a clear link with no worst point.
+- The spec's "lower clearance percentage" is a path's own clearance.
+- The table lists every pair of sites, transmitters and receivers alike.
+- The map's receiver is 10 m above the ground, unless `--receiver-height` is given.
+- Where the line passes a cell, the ground's height is taken right under the line, between the two nearest cells' heights.
+- A worst point that's halfway between two cells may name either.
+- Two sites in one cell have a clear link with no worst point.
 - If points tie for the worst, the one nearest the first site is named.
 - The table rounds a clearance down, to a tenth of a percent.
 - Transmitters are listed before receivers. Each name has to be different, and can't be empty or have a comma.

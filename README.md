@@ -23,7 +23,9 @@ Knob    Farm     9.78 km  blocked               158,179     6.83 km   -91.8 m  2
 School  Farm    12.09 km  blocked               371,255     2.73 km  -124.7 m  26.3 m    -473.7%
 ```
 
-The worst point is the one with the least **clearance**, which is the **gap** from the ground up to the sight line, as a percentage of the **zone**'s radius there. **At** is its distance from the first site.
+The worst point is the one with the least **clearance**, which is the **gap** from the ground up to the sight line, as a percentage of the **zone**'s radius there. **At** is its distance from the first site, and the **worst cell** is the profile's nearest cell to it, which may be a site's own.
+
+The whole path is tested, and a link's clearance is the least anywhere on it, to within 0.001 of a percentage point. Only the centimeter next to each antenna is left out, since the zone has no width at an antenna. The ground runs straight from each place where the line passes a cell to the next, including the antennas' feet, and the earth's bulge is added everywhere.
 
 | Class | Its clearance | Its cells on the map | Its links on the map |
 |-|-|-|-|
@@ -31,7 +33,7 @@ The worst point is the one with the least **clearance**, which is the **gap** fr
 | partially obstructed | above 0, but less than that | amber | red dashes, with a cross at the worst point |
 | blocked | 0 or less | gray | not drawn |
 
-The map has a pixel for each cell, and shows the best class from any transmitter for an antenna of `--receiver-height`. Transmitters are triangles and receivers are dots, numbered as in the table. `--no-marks` leaves the sites and links off.
+The map has a pixel for each cell, and shows the best class from any transmitter for an antenna of `--receiver-height`. Transmitters are triangles and receivers are dots, numbered as in the table. A site's mark covers the cross of a worst point in its cell. `--no-marks` leaves the sites and links off.
 
 To look for a site, draw the terrain alone. The first line of output names the highest cell. `--help` lists all the terrain settings.
 
@@ -44,13 +46,15 @@ The model is geometry alone, over an earth of 4/3 its real radius. It has no tre
 ## What's proved
 These hold for every call that returns.
 - A profile runs from the transmitter's cell to the target's, and each cell is next to the one before it. It stays within half a cell of the straight line, has the same cells from either end, and offers a point to test at every cell between them.
-- Given the clearance at each of a link's points, it's blocked exactly when one is 0 or less, and partially obstructed exactly when all are above 0 and one is under the required percentage.
+- The points that are tested are the one at each cell between a link's ends, and the one that's found to be worst in each piece of the path from a cell to the next. Given their clearances, a link is blocked exactly when one is 0 or less, and partially obstructed exactly when all are above 0 and one is under the required percentage.
 - A link with less clearance never gets a better class than one with more, and requiring less never makes a link's class worse.
-- The worst point is one of the link's points, none has less clearance, and it agrees with the link's class.
+- The worst point is one of those points, none has less clearance, and it agrees with the link's class.
 - Each cell's coverage is the best of the classes that it gets from the transmitters.
 - The encoded PPM is its header and then exactly width x height x 3 bytes.
 
 ## What's only tested
+- That the worst point of each piece is found, and so that no ground between two cells is missed. It's compared with a plain search of the whole path, with cells from 0.1 m to 40 km, and a level hop is compared across cell sizes.
+- The worst point's distance, gap, zone and cell.
 - The clearance itself: the ground's height, the earth's bulge and the zone's radius. They're compared with handbook values and with a plain version, and from both ends of a link. That a clearance is a number at all is checked at run time.
 - That the map and the table give each link the right antennas, frequency and percentage, and so agree.
 - The terrain, reading the options, the printed table, the map's colors and marks, the PPM header's text and saving the file.

@@ -9,6 +9,13 @@ const speed_of_light = 299.792458  // In meters per microsecond, to go with mega
 // Air bends radio waves toward the ground, as if the earth were a third larger than it is.
 const effective_earth_radius = 6_371_000.0 * 4.0 / 3.0
 
+// At distances d1 and d2 from a path's ends, the earth bulges by this much times d1 * d2.
+const bulge_rate = 1.0 / (2.0 * effective_earth_radius)
+
+// This much of a path is left out next to each antenna, where the zone narrows to nothing. It's
+// less than half of the smallest cell.
+const antenna_margin = 0.01
+
 // This is the whole radio spectrum.
 pub type Megahertz = F64 where 0.003 <= it <= 3_000_000.0, "has to be from 0.003 to 3,000,000 MHz"
 
@@ -30,7 +37,7 @@ pub table Class | rank: Int | title: Str {
 pub type Clearance = F64 where not it.is_nan()
 
 pub data Point {
-  cell: Cell,
+  cell: Cell,     // The profile's nearest cell, along the path.
   distance: F64,  // From the link's start.
   gap: F64,       // From the ground up to the sight line. It's negative if the ground is higher.
   zone_radius: F64,
@@ -41,6 +48,8 @@ pub type Link {
   terrain: read Terrain,
   profile: Profile,
   pub readonly length: F64,
+  start_height: Height,
+  end_height: Height,
   start_altitude: F64,
   end_altitude: F64,
   wavelength: F64,
@@ -56,55 +65,164 @@ pub fn Link.new(terrain: Terrain, from: Antenna, to: Antenna, frequency: Megaher
     terrain,
     profile: Profile { from: from.cell, to: to.cell },
     length: F64(east * east + south * south).sqrt() * terrain.cell_size,
+    start_height: from.height,
+    end_height: to.height,
     start_altitude: terrain.height(from.cell) + from.height,
     end_altitude: terrain.height(to.cell) + to.height,
     wavelength: speed_of_light / frequency,
   }
 }
 
-fn Link.point_count(self) -> Coordinate { @profile.crossing_count() }
+// A place on a link's path. `offset` is how far it is past the middle, so the same place from the
+// other end differs only in that sign, and every result rounds the same way from both ends.
+// `headroom` is the gap that a flat earth would leave.
+data Place { offset: F64, headroom: F64 }
 
-fn Link.point(self, index: Coordinate) -> Point {
-  crossing = @profile.crossing(index)
+// The piece of a path from one cell to the next. The ground runs straight along it, and so does the
+// headroom.
+data Span { from: Place, to: Place }
+
+fn Span.place_at(self, offset: F64) -> Place {
+  weighted = @from.headroom * (@to.offset - offset) + @to.headroom * (offset - @from.offset)
+  Place { offset, headroom: weighted / (@to.offset - @from.offset) }
+}
+
+// Returns the place where the line passes a cell of the profile.
+fn Link.place(self, step: Coordinate) -> Place {
+  if step == 0 {
+    return Place { offset: -@length / 2.0, headroom: @start_height }
+  }
+
+  if step == @span_count() {
+    return Place { offset: @length / 2.0, headroom: @end_height }
+  }
+
+  crossing = @profile.crossing(step)
 
   // This is the ground right under the line. The nearest cell's own height won't do, because on a
   // hillside it can be meters higher, and would block links that run along an even slope.
   ground = @terrain.height(crossing.cell) * (1.0 - crossing.lean)
     + @terrain.height(crossing.beside) * crossing.lean
   sight_line = @start_altitude * crossing.left + @end_altitude * crossing.along
+  Place { offset: (crossing.along - crossing.left) * @length / 2.0, headroom: sight_line - ground }
+}
 
-  // For distances d1 and d2 to the two ends, this is d1 * d2 / (d1 + d2).
-  reach = crossing.along * crossing.left * @length
-  earth_bulge = reach * @length / (2.0 * effective_earth_radius)
-  zone_radius = (@wavelength * reach).sqrt()
-  gap = sight_line - ground - earth_bulge
+fn Link.span_count(self) -> Coordinate { @profile.steps() }
+
+// Returns d1 * d2, for a place's distances d1 and d2 from the two ends.
+fn Link.distance_product(self, place: Place) -> F64 {
+  (@length / 2.0 + place.offset) * (@length / 2.0 - place.offset)
+}
+
+fn Link.gap(self, place: Place) -> F64 { place.headroom - bulge_rate * @distance_product(place) }
+
+fn Link.zone_radius(self, place: Place) -> F64 {
+  (@wavelength / @length * @distance_product(place)).sqrt()
+}
+
+fn Link.clearance(self, place: Place) -> Clearance {
+  claim not result.is_nan()
+
+  100.0 * @gap(place) / @zone_radius(place)
+}
+
+// Returns the place inside a span where the clearance stops falling and starts to rise, if any.
+//
+// At an offset x, the clearance's derivative has the sign of constant + linear * x - cubic * x^3,
+// where cubic is positive. Only the middle one of three roots is a rise through 0, so there's at
+// most one dip. Newton's method, started as near to x = 0 as the span allows, moves outward to that
+// root and never passes it. So there's no dip if it leaves the span, or if the curve stops rising.
+fn Link.dip(self, span: Span) -> Place? {
+  Span { from, to } = span
+  half_squared = @length * @length / 4.0
+  cubic = bulge_rate * (to.offset - from.offset)
+  linear = from.headroom * to.offset - to.headroom * from.offset + cubic * half_squared
+  constant = (to.headroom - from.headroom) * half_squared
+
+  var x = if from.offset > 0.0 { from.offset } else if to.offset < 0.0 { to.offset } else { 0.0 }
+  loop {
+    bend = cubic * x * x
+    rise = linear - 3.0 * bend
+    next = x - (constant + (linear - bend) * x) / rise
+
+    // Nearly every span fails this, but by any of its parts, so `and` would make the map slower.
+    if not ((rise > 0.0) & (from.offset < next) & (next < to.offset)) { return none }
+    if next.abs() <= x.abs() { return span.place_at(next) }
+    x = next
+  }
+}
+
+// A span's least clearance is at its dip or at one of its ends. Its far end is left to the next
+// span, if there is one.
+inline fn Link.worst_place(self, index: Coordinate, span: Span) -> Place {
+  claim if index > 0 { @clearance(result) <= @clearance(span.from) }
+
+  limit = @length / 2.0 - antenna_margin
+  is_last = index + 1 == @span_count()
+  from = if index == 0 { span.place_at(-limit) } else { span.from }
+  to = if is_last { span.place_at(limit) } else { span.to }
+
+  var worst = from
+  if @dip(Span { from, to }) is some(dip) and @clearance(dip) < @clearance(worst) { worst = dip }
+  if is_last and @clearance(to) < @clearance(worst) { worst = to }
+  worst
+}
+
+spec fn Link.span_clearance(self, index: Coordinate) -> Clearance {
+  @clearance(@worst_place(index, Span { from: @place(index), to: @place(index + 1) }))
+}
+
+// Returns a span's worst point.
+fn Link.point(self, index: Coordinate) -> Point {
+  claim result.clearance == @span_clearance(index)
+  claim if index > 0 { result.clearance <= @clearance(@place(index)) }
+
+  span = Span { from: @place(index), to: @place(index + 1) }
+  place = @worst_place(index, span)
+  is_nearer_start = place.offset - span.from.offset <= span.to.offset - place.offset
   Point {
-    cell: crossing.cell,
-    distance: crossing.along * @length,
-    gap,
-    zone_radius,
-    clearance: 100.0 * gap / zone_radius,
+    cell: @profile.cell(if is_nearer_start { index } else { index + 1 }),
+    distance: @length / 2.0 + place.offset,
+    gap: @gap(place),
+    zone_radius: @zone_radius(place),
+    clearance: @clearance(place),
   }
 }
 
 spec fn Link.is_sight_line_open(self) -> Bool {
-  every index in 0..@point_count() { @point(index).clearance > 0.0 }
+  (every step in 1..@span_count() { @clearance(@place(step)) > 0.0 })
+    and every index in 0..@span_count() { @span_clearance(index) > 0.0 }
 }
 
 spec fn Link.has_terrain_in_zone(self, required: Percent) -> Bool {
-  any index in 0..@point_count() { @point(index).clearance < required }
+  any index in 0..@span_count() { @span_clearance(index) < required }
 }
 
 pub fn Link.class(self, required: Percent) -> Class {
   claim (result == :blocked) == not @is_sight_line_open()
   claim (result == :partial) == (@is_sight_line_open() and @has_terrain_in_zone(required))
 
+  if @span_count() == 0 { return :clear }
+
   // This starts at the far end, since a low receiver is most often hidden by a hill near it.
-  var class = Class.clear
-  for index in reverse 0..@point_count() {
-    clearance = @point(index).clearance
+  // Keeping each place for the next span saves working it out twice.
+  var class = Class.clear, to = @place(@span_count())
+  for index in reverse 0..@span_count() {
+    invariant identical(to, @place(index))
+    invariant every done in index..@span_count() { @span_clearance(done) > 0.0 }
+    invariant every done in max(index, 1)..@span_count() { @clearance(@place(done)) > 0.0 }
+    invariant class != :blocked
+    invariant (class == :partial)
+      == any done in index..@span_count() { @span_clearance(done) < required }
+
+    // Most blocked links are blocked at a cell, which is quicker to test than a whole span.
+    from = @place(index)
+    if index > 0 and @clearance(from) <= 0.0 { return :blocked }
+
+    clearance = @clearance(@worst_place(index, Span { from, to }))
     if clearance <= 0.0 { return :blocked }
     if clearance < required { class = :partial }
+    to = from
   }
 
   class
@@ -115,19 +233,30 @@ pub fn Link.class(self, required: Percent) -> Class {
 pub fn Link.worst_point(self) -> Point? {
   claim (result is none) == (@profile.from == @profile.to)
   claim if result is some(worst) {
-    every index in 0..@point_count() { worst.clearance <= @point(index).clearance }
+    every index in 0..@span_count() { worst.clearance <= @span_clearance(index) }
   }
 
   claim if result is some(worst) {
-    any index in 0..@point_count() { identical(worst, @point(index)) }
+    every step in 1..@span_count() { worst.clearance <= @clearance(@place(step)) }
   }
 
-  if @point_count() == 0 { return none }
+  claim if result is some(worst) {
+    any index in 0..@span_count() {
+      identical(worst, @point(index)) and worst.clearance == @span_clearance(index)
+    }
+  }
+
+  if @span_count() == 0 { return none }
   var worst = @point(0)
-  for index in 1..@point_count() {
-    invariant any earlier in 0..index { identical(worst, @point(earlier)) }
+  for index in 1..@span_count() {
+    invariant any earlier in 0..index {
+      identical(worst, @point(earlier)) and worst.clearance == @span_clearance(earlier)
+    }
+
+    invariant every step in 1..index { worst.clearance <= @clearance(@place(step)) }
 
     point = @point(index)
+    prove point.clearance <= @clearance(@place(index))
     if point.clearance < worst.clearance { worst = point }
   }
 

@@ -23,9 +23,9 @@ test "the zone's radius and the earth's bulge match the handbook formulas" {
   ground = strip(List.filled(11, 0.0), 1000.0)
   link = end_to_end(ground, 30.0, 2400.0)
   expect link.length == 10_000.0
-  expect (link.point(4).zone_radius - 17.67).abs() < 0.01
-  expect (link.point(0).zone_radius - 10.60).abs() < 0.01
-  expect (link.point(4).gap - (30.0 - 25.0 / 17.0)).abs() < 0.01
+  expect (link.zone_radius(link.place(5)) - 17.67).abs() < 0.01
+  expect (link.zone_radius(link.place(1)) - 10.60).abs() < 0.01
+  expect (link.gap(link.place(5)) - (30.0 - 25.0 / 17.0)).abs() < 0.01
 }
 
 // The zone's radius is 10 m at the hill, and the sight line is 20 m up.
@@ -67,8 +67,8 @@ test "antennas in one cell have nothing between them" {
   expect end_to_end(ground, 0.0).class(100.0) == :clear
 }
 
-type Place = Int where 0 <= it < 16
-data Mast { x: Place, y: Place, height: u8 }
+type Position = Int where 0 <= it < 16
+data Mast { x: Position, y: Position, height: u8 }
 
 const square = Grid { width: 16, height: 16 }
 
@@ -95,15 +95,25 @@ test "an even slope blocks nothing" (a: Mast, b: Mast, east: i8, south: i8) {
   expect Link(ground, from, to, one_meter).class(0.0) == :clear
 }
 
+fn Link.span(self, index: Coordinate) -> Span {
+  Span { from: @place(index), to: @place(index + 1) }
+}
+
 test "a link is exactly the same from either end" (seed: u64, a: Mast, b: Mast, required: Percent) {
   ground = hills(seed)
   out = Link(ground, a.antenna(), b.antenna(), one_meter)
   back = Link(ground, b.antenna(), a.antenna(), one_meter)
-  count = out.point_count()
+  count = out.span_count()
   for index in 0..count {
-    expect out.point(index).clearance == back.point(count - 1 - index).clearance
+    if index > 0 {
+      expect out.clearance(out.place(index)) == back.clearance(back.place(count - index))
+    }
+
+    expect out.dip(out.span(index)).map(dip => (dip.offset, dip.headroom))
+      == back.dip(back.span(count - 1 - index)).map(dip => (-dip.offset, dip.headroom))
   }
 
+  expect out.worst_point()?.clearance == back.worst_point()?.clearance
   expect out.class(required) == back.class(required)
 }
 
@@ -118,7 +128,7 @@ test "a taller mast or a higher frequency is never worse" (seed: u64, a: Mast, b
 test "the ends of every range give finite clearances" {
   ground = hills(1, each(0.0, 100_000.0), each(0.1, 1_000_000.0))
   link = end_to_end(ground, each(0.0, 100_000.0), each(0.003, 3_000_000.0))
-  for index in 0..link.point_count() { expect link.point(index).clearance.is_finite() }
+  for index in 0..link.span_count() { expect link.point(index).clearance.is_finite() }
 }
 
 test "the worst point is deepest in the zone, and needn't be the highest" {
@@ -127,6 +137,11 @@ test "the worst point is deepest in the zone, and needn't be the highest" {
   worst = end_to_end(ground, 20.0).worst_point() else panic("the ends are apart")
   expect worst.cell == Cell { x: 5, y: 0 } and worst.distance == 500.0
   expect (worst.clearance - 56.8).abs() < 0.1
+}
+
+test "of two points that tie, the worst is the one nearer the start" {
+  ground = strip([0.0, 14.0, 0.0, 14.0, 0.0], 200.0)
+  expect end_to_end(ground, 20.0).worst_point()?.cell == Cell { x: 1, y: 0 }
 }
 
 test "exactly the required clearance is enough" {
@@ -247,6 +262,15 @@ test "no class hides ground that's in the way" (heights: Heights, from: u8, to: 
     if gap < 0.6 * model.zone_radius(distance) { expect class != :clear }
     if gap <= 0.0 { expect class == :blocked }
   }
+}
+
+test "the least clearance is found over jagged ground" (heights: Heights, from: u8, to: u8) {
+  scale = each(0.01, 1.0, 390.0)
+  ground = strip(heights.map(height => F64(height) * scale), each(cell_sizes))
+  a = Antenna { cell: Cell { x: 0, y: 0 }, height: F64(from) / 2.0 }
+  b = Antenna { cell: Cell { x: heights.size - 1, y: 0 }, height: F64(to) / 2.0 }
+  worst = Link(ground, a, b, 146.0).worst_point() else panic("the ends are apart")
+  expect (worst.clearance - ModelPath(ground, a, b, 146.0).least_clearance()).abs() < 1e-4
 }
 
 type CellCount = Int where 1 <= it <= 100

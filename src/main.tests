@@ -11,7 +11,7 @@ test "the table has every pair of sites, with its class and its worst point" wit
   // bulge is 0.06, 3.8 and 4.8 m.
   expected = """
     Terrain: 41 x 3 cells of 1000 m, highest at 0,0 (0.0 m)
-    Coverage at 10 m above the ground: 7.3% clear, 70.7% partially obstructed, 22.0% blocked
+    Coverage at 10 m above the ground: 5.7% clear, 72.4% partially obstructed, 22.0% blocked
 
     #  Site   Role         Cell  Ground  Antenna
     1  Tower  transmitter  0,1    0.0 m   20.0 m

@@ -20,22 +20,10 @@ pub fn Profile.cell(self, step: Coordinate) -> Cell {
 // `left` is the rest of the way. It isn't `1 - along`, which would round differently from each end.
 pub data Crossing { cell: Cell, beside: Cell, lean: F64, along: F64, left: F64 }
 
-// There's a crossing for each cell between the ends. Neighbors have no such cell, so they get one
-// halfway between them, or else a hop between two large cells would be clear without being tested.
-pub fn Profile.crossing_count(self) -> Coordinate {
-  steps = @steps()
-  if steps <= 1 { steps } else { steps - 1 }
-}
-
-pub fn Profile.crossing(self, index: Coordinate) -> Crossing {
-  require index < @crossing_count()
+pub fn Profile.crossing(self, step: Coordinate) -> Crossing {
+  require step <= @steps(), @steps() > 0
 
   steps = @steps()
-  if steps == 1 {
-    return Crossing { cell: @from, beside: @to, lean: 0.5, along: 0.5, left: 0.5 }
-  }
-
-  step = index + 1
   cell = @cell(step)
 
   // These say how far the line is from the cell's center, times `steps`. At least one of them is 0.
@@ -95,13 +83,12 @@ pub proof fn is_the_same_from_either_end(a: Cell, b: Cell, step: Coordinate) {
   claim back.steps() == out.steps() and back.cell(out.steps() - step) == out.cell(step)
 }
 
-pub proof fn no_cell_between_the_ends_is_skipped(profile: Profile, step: Coordinate) {
-  require 0 < step < profile.steps()
-  claim step - 1 < profile.crossing_count()
-    and profile.crossing(step - 1).cell == profile.cell(step)
+pub proof fn no_cell_is_skipped(profile: Profile, step: Coordinate) {
+  require step <= profile.steps(), profile.steps() > 0
+  claim profile.crossing(step).cell == profile.cell(step)
 }
 
-pub proof fn stays_on_the_map(profile: Profile, grid: Grid, index: Coordinate) {
-  require grid.has(profile.from), grid.has(profile.to), index < profile.crossing_count()
-  claim grid.has(profile.crossing(index).cell) and grid.has(profile.crossing(index).beside)
+pub proof fn stays_on_the_map(profile: Profile, grid: Grid, step: Coordinate) {
+  require grid.has(profile.from), grid.has(profile.to), step <= profile.steps(), profile.steps() > 0
+  claim grid.has(profile.crossing(step).cell) and grid.has(profile.crossing(step).beside)
 }

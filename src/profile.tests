@@ -20,8 +20,9 @@ test "a line between two cells takes the same one in both directions" {
 
 test "a crossing is exactly on the line" (from: (u8, u8), to: (u8, u8)) {
   profile = Profile { from: Cell { x: from.0, y: from.1 }, to: Cell { x: to.0, y: to.1 } }
-  for index in 0..profile.crossing_count() {
-    Crossing { cell, beside, lean, along, left } = profile.crossing(index)
+  if from == to { return }
+  for step in 0..=profile.steps() {
+    Crossing { cell, beside, lean, along, left } = profile.crossing(step)
     x = F64(cell.x) + F64(beside.x - cell.x) * lean
     y = F64(cell.y) + F64(beside.y - cell.y) * lean
     expect (x - F64(from.0) * left - F64(to.0) * along).abs() < 1e-9
@@ -29,8 +30,8 @@ test "a crossing is exactly on the line" (from: (u8, u8), to: (u8, u8)) {
   }
 }
 
-test "neighbors have one crossing, and a cell has none with itself" {
+test "neighbors are one step apart, and a cell is none from itself" {
   from = Cell { x: 4, y: 4 }
-  expect Profile { from, to: from }.crossing_count() == 0
-  expect Profile { from, to: Cell { x: 5, y: 3 } }.crossing_count() == 1
+  expect Profile { from, to: from }.steps() == 0
+  expect Profile { from, to: Cell { x: 5, y: 3 } }.steps() == 1
 }
