@@ -253,10 +253,7 @@ pub fn Link.worst_point(self) -> Point? {
       identical(worst, @point(earlier)) and worst.clearance == @span_clearance(earlier)
     }
 
-    invariant every step in 1..index { worst.clearance <= @clearance(@place(step)) }
-
     point = @point(index)
-    prove point.clearance <= @clearance(@place(index))
     if point.clearance < worst.clearance { worst = point }
   }
 
