@@ -25,7 +25,7 @@ School  Farm    12.09 km  blocked               371,255     2.73 km  -124.7 m  2
 
 The worst point is the one with the least **clearance**, which is the **gap** from the ground up to the sight line, as a percentage of the **zone**'s radius there. **At** is its distance from the first site, and the **worst cell** is the profile's nearest cell to it, which may be a site's own.
 
-The whole path is tested, and a link's clearance is the least anywhere on it, to within 0.001 of a percentage point. Only the centimeter next to each antenna is left out, since the zone has no width at an antenna. The ground runs straight from each place where the line passes a cell to the next, including the antennas' feet, and the earth's bulge is added everywhere.
+The whole path is tested, and a link's clearance is the least anywhere on it, to within 0.001 of a percentage point, unless it runs to billions of percent. Only the centimeter next to each antenna is left out, since the zone has no width at an antenna. The ground runs straight from each place where the line passes a cell to the next, including the antennas' feet, and the earth's bulge is added everywhere.
 
 | Class | Its clearance | Its cells on the map | Its links on the map |
 |-|-|-|-|
@@ -39,7 +39,7 @@ To look for a site, draw the terrain alone. The first line of output names the h
 
     tmp/main -o hills.ppm -f 146 --seed 7 --width 800 --height 600 --cell-size 50 --relief 900
 
-It exits with 2 for a bad option or site, with 1 if it can't write, and with 102 if the map is too large for memory. On four cores, one transmitter takes under a second at 640 x 480, about 10 seconds at 2,000 x 2,000, and about a minute and 240 MB at 4,000 x 4,000.
+It exits with 2 for a bad option or site, with 1 if it can't write, and with 102 if the map is too large for memory. On four cores, one transmitter takes under a second at 640 x 480, about 3 seconds at 2,000 x 2,000, and about 10 seconds and 240 MB at 4,000 x 4,000.
 
 The model is geometry alone, over an earth of 4/3 its real radius. It has no trees, buildings or signal strength.
 

@@ -121,6 +121,7 @@ fn Link.zone_radius(self, place: Place) -> F64 {
 }
 
 fn Link.clearance(self, place: Place) -> Clearance {
+  // The type says this too, but a proof that compares two clearances needs it as a claim.
   claim not result.is_nan()
 
   100.0 * @gap(place) / @zone_radius(place)
@@ -153,7 +154,7 @@ fn Link.dip(self, span: Span) -> Place? {
 }
 
 // A span's least clearance is at its dip or at one of its ends. Its far end is left to the next
-// span, if there is one.
+// span, if there is one. The map runs this for every span, so it's inline.
 inline fn Link.worst_place(self, index: Coordinate, span: Span) -> Place {
   claim if index > 0 { @clearance(result) <= @clearance(span.from) }
 
