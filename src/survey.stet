@@ -1,6 +1,7 @@
 // A terrain with sites on it, and the links between them.
 import ./coverage { Coverage }
-import ./link { Class, Link, Point, Radio }
+import ./grid { Cell }
+import ./link { Antenna, Class, Link, Point, Radio }
 import ./site { Site }
 import ./terrain { Height, Terrain }
 
@@ -23,7 +24,32 @@ pub fn Survey.hops(self) -> List<Hop> {
   hops
 }
 
+// Returns the class of a link from a site to the map's receiver in this cell. This is for claims,
+// so it shares no code with the map but the link's own.
+fn Survey.class_from(self, site: Site, cell: Cell) -> Class {
+  receiver = Antenna { cell, height: @receiver_height }
+  Link(@terrain, site.antenna, receiver, @radio.frequency).class(@radio.required)
+}
+
 pub fn Survey.coverage(self) -> Coverage {
+  claim result.grid == @terrain.grid
+
+  // No transmitter gives a cell a better class than the map shows.
+  claim every index, shown in result.classes {
+    every site in @sites {
+      if site.role == :transmitter and @class_from(site, result.grid.cell_at(index)) returns class {
+        class.rank <= shown.rank
+      }
+    }
+  }
+
+  // The map shows no coverage that a transmitter doesn't give.
+  claim every index, shown in result.classes {
+    shown == :blocked or any site in @sites {
+      site.role == :transmitter and @class_from(site, result.grid.cell_at(index)) == shown
+    }
+  }
+
   transmitters = @sites.filter(site => site.role == :transmitter).map(site => site.antenna)
   Coverage(@terrain, @radio, transmitters, @receiver_height)
 }

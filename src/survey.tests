@@ -1,0 +1,62 @@
+import ./grid { Grid }
+import ./link { Megahertz }
+import ./site { Role }
+import ./terrain { Percent }
+
+const small = Grid { width: 6, height: 5 }
+
+type Column = Int where 0 <= it < 6
+type Row = Int where 0 <= it < 5
+data Mast { role: Role, x: Column, y: Row, height: u8 }
+type Masts = List<Mast> where it.size <= 5
+
+// These hills are low enough that all three classes are common at these frequencies.
+data Scene { seed: u64, masts: Masts, required: Percent, receiver_height: u8 }
+
+const frequencies: List<Megahertz> = [50.0, 915.0]
+
+fn Scene.survey(self, frequency: Megahertz) -> Survey {
+  landscape = terrain.Landscape {
+    seed: @seed,
+    relief: 120.0,
+    ridge_spacing: 1500.0,
+    ridges: 60.0,
+    roughness: 45.0,
+  }
+
+  sites = List.filled_by(@masts.size, index => {
+    Mast { role, x, y, height } = @masts[index]
+    Site {
+      name: "{index}",
+      role,
+      antenna: Antenna { cell: Cell { x, y }, height: F64(height) / 4.0 },
+    }
+  })
+
+  Survey {
+    terrain: terrain.generate(landscape, small, 300.0),
+    radio: Radio { frequency, required: @required },
+    sites,
+    receiver_height: F64(@receiver_height) / 4.0,
+  }
+}
+
+test "each cell has the best class that the table would give a station there" (scene: Scene) {
+  area = scene.survey(each(frequencies))
+  map = area.coverage()
+  for index in 0..small.cell_count() {
+    cell = small.cell_at(index)
+    antenna = Antenna { cell, height: area.receiver_height }
+    probe = Site { name: "probe", role: :receiver, antenna }
+    hops = Survey { ..area, sites: area.sites + [probe] }.hops()
+    heard = hops.filter(hop => hop.from.role == :transmitter and hop.to == probe)
+    expect map.class(cell) == (heard.max_by(hop => hop.class.rank)?.class else :blocked)
+  }
+}
+
+test "asking for less clearance never makes a cell worse" (scene: Scene, other: Percent) {
+  frequency = each(frequencies)
+  strict = Scene { ..scene, required: max(scene.required, other) }.survey(frequency).coverage()
+  lenient = Scene { ..scene, required: min(scene.required, other) }.survey(frequency).coverage()
+  for index, class in strict.classes { expect lenient.classes[index].rank >= class.rank }
+}
