@@ -35,6 +35,19 @@ test "the table has every pair of sites, with its class and its worst point" wit
   })
 }
 
+test "two transmitters have a link, which is clear if they share a cell" with scenarios {
+  expected = """
+    Links at 299.792458 MHz, which need 75% of the first Fresnel zone:
+    From  To     Length  Class  Worst cell  At  Gap  Zone  Clearance
+    Low   High  0.00 km  clear  none
+
+    """
+  with_tool(() => {
+    expect run_command("{plain} --clearance 75 -t Low,3,1,0 -t High,3,1,9").stdout
+      .ends_with(expected)
+  })
+}
+
 test "--clearance sets how much of the zone a link needs" with scenarios {
   hop = "{plain} -t Tower,0,1,20 -r Mill,18,1,20"
   with_tool(() => {

@@ -10,14 +10,56 @@ pub data Survey { terrain: Terrain, radio: Radio, sites: List<Site>, receiver_he
 
 pub data Hop { from: Site, to: Site, length: F64, class: Class, worst: Point? }
 
+fn Survey.hop(self, from: Site, to: Site) -> Hop {
+  claim identical(result.from, from) and identical(result.to, to)
+  claim if Link(@terrain, from.antenna, to.antenna, @radio.frequency) returns path {
+    result.class == path.class(@radio.required)
+      and identical(result.worst, path.worst_point())
+      and identical(result.length, path.length)
+  }
+
+  path = Link(@terrain, from.antenna, to.antenna, @radio.frequency)
+  Hop {
+    from,
+    to,
+    length: path.length,
+    class: path.class(@radio.required),
+    worst: path.worst_point(),
+  }
+}
+
+spec fn has_hop(hops: [Hop], from: Site, to: Site) -> Bool {
+  any hop in hops { identical(hop.from, from) and identical(hop.to, to) }
+}
+
 // Returns a hop for each pair of sites. A link is the same from either end, so it's listed once.
 pub fn Survey.hops(self) -> List<Hop> {
+  claim 2 * result.size == @sites.size * (@sites.size - 1)
+  claim every first in 0..@sites.size {
+    every second in first + 1..@sites.size { has_hop(result, @sites[first], @sites[second]) }
+  }
+
+  claim every hop in result { identical(hop, @hop(hop.from, hop.to)) }
+
   var hops = List<Hop>()
   for index, from in @sites {
-    for to in @sites[index + 1..] {
-      path = Link(@terrain, from.antenna, to.antenna, @radio.frequency)
-      class = path.class(@radio.required)
-      hops.push(Hop { from, to, length: path.length, class, worst: path.worst_point() })
+    invariant 2 * hops.size == index * (2 * @sites.size - index - 1)
+    invariant every first in 0..index {
+      every second in first + 1..@sites.size { has_hop(hops, @sites[first], @sites[second]) }
+    }
+
+    invariant every hop in hops { identical(hop, @hop(hop.from, hop.to)) }
+
+    for other in index + 1..@sites.size {
+      invariant 2 * (hops.size - (other - index - 1)) == index * (2 * @sites.size - index - 1)
+      invariant every first in 0..index {
+        every second in first + 1..@sites.size { has_hop(hops, @sites[first], @sites[second]) }
+      }
+
+      invariant every second in index + 1..other { has_hop(hops, from, @sites[second]) }
+      invariant every hop in hops { identical(hop, @hop(hop.from, hop.to)) }
+
+      hops.push(@hop(from, @sites[other]))
     }
   }
 
@@ -52,4 +94,15 @@ pub fn Survey.coverage(self) -> Coverage {
 
   transmitters = @sites.filter(site => site.role == :transmitter).map(site => site.antenna)
   Coverage(@terrain, @radio, transmitters, @receiver_height)
+}
+
+// A volunteer whose station the table says is reached never finds a worse color on its cell.
+pub proof fn the_map_agrees_with_the_table(survey: Survey, transmitter: Size, station: Site) {
+  require transmitter < survey.sites.size, survey.sites[transmitter].role == :transmitter
+  require identical(station.antenna.height, survey.receiver_height)
+
+  claim if survey.coverage() returns map
+      and survey.hop(survey.sites[transmitter], station) returns hop {
+    map.class(station.antenna.cell).rank >= hop.class.rank
+  }
 }

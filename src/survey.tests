@@ -60,3 +60,23 @@ test "asking for less clearance never makes a cell worse" (scene: Scene, other: 
   lenient = Scene { ..scene, required: min(scene.required, other) }.survey(frequency).coverage()
   for index, class in strict.classes { expect lenient.classes[index].rank >= class.rank }
 }
+
+test "the table has each pair of sites once, in order, whatever their roles" (scene: Scene) {
+  count = scene.masts.size
+  var pairs = List<(Text, Text)>()
+  for first in 0..count {
+    for second in first + 1..count { pairs.push(("{first}", "{second}")) }
+  }
+
+  expect scene.survey(915.0).hops().map(hop => (hop.from.name, hop.to.name)) == pairs
+}
+
+test "listing the sites backward changes no link's class or clearance" (scene: Scene) {
+  area = scene.survey(each(frequencies))
+  backward = Survey { ..area, sites: area.sites.reversed() }.hops()
+  for hop in area.hops() {
+    back = backward.first_where(other => other.from == hop.to and other.to == hop.from)
+      else panic("each pair is listed")
+    expect back.class == hop.class and back.worst?.clearance == hop.worst?.clearance
+  }
+}
