@@ -2,7 +2,7 @@
 // All lengths are in meters.
 import ./grid { Cell, Coordinate }
 import ./profile { Profile }
-import ./terrain { Height, Percent, Terrain }
+import ./terrain { Height, Length, Percent, Terrain }
 
 const speed_of_light = 299.792458  // In meters per microsecond, to go with megahertz.
 
@@ -55,15 +55,33 @@ pub type Link {
   wavelength: F64,
 }
   claim @terrain.grid.has(@profile.from) and @terrain.grid.has(@profile.to)
+  claim 0.09 * F64(@profile.steps()) <= @length <= 2e12
 
 pub fn Link.new(terrain: Terrain, from: Antenna, to: Antenna, frequency: Megahertz) -> Link {
   require terrain.grid.has(from.cell), terrain.grid.has(to.cell)
 
+  claim identical(result.terrain, terrain)
+  claim result.profile == Profile { from: from.cell, to: to.cell }
+  claim result.start_height == from.height and result.end_height == to.height
+  claim identical(result.start_altitude, terrain.height(from.cell) + from.height)
+  claim identical(result.end_altitude, terrain.height(to.cell) + to.height)
+
+  // A wave travels 299,792,458 m in a second.
+  claim (result.wavelength * frequency * 1e6 - 299_792_458.0).abs() <= 1e-6
+
+  // The length is the distance between the cells' centers.
+  spec across = Int(to.cell.x) - from.cell.x
+  spec down = Int(to.cell.y) - from.cell.y
+  spec squared = F64(across * across + down * down) * terrain.cell_size * terrain.cell_size
+  claim (result.length * result.length - squared).abs() <= 1e-14 * squared + 1e-20
+
   east = to.cell.x - from.cell.x
   south = to.cell.y - from.cell.y
+  profile = Profile { from: from.cell, to: to.cell }
+  proof is_at_least_its_longer_side(east * east + south * south, profile.steps(), terrain.cell_size)
   Link {
     terrain,
-    profile: Profile { from: from.cell, to: to.cell },
+    profile,
     length: F64(east * east + south * south).sqrt() * terrain.cell_size,
     start_height: from.height,
     end_height: to.height,
@@ -71,6 +89,14 @@ pub fn Link.new(terrain: Terrain, from: Antenna, to: Antenna, frequency: Megaher
     end_altitude: terrain.height(to.cell) + to.height,
     wavelength: speed_of_light / frequency,
   }
+}
+
+proof fn is_at_least_its_longer_side(squared: Int, side: Coordinate, cell_size: Length) {
+  require side * side <= squared <= 2_000_000_000_000
+  claim 0.09 * F64(side) <= F64(squared).sqrt() * cell_size <= 2e12
+
+  prove F64(side) * F64(side) <= F64(squared) * 1.0001
+  prove 0.99 * F64(side) <= F64(squared).sqrt()
 }
 
 // A place on a link's path. `offset` is how far it is past the middle, so the same place from the
