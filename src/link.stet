@@ -4,6 +4,8 @@ import ./grid { Cell, Coordinate }
 import ./profile { Profile }
 import ./terrain { Height, Length, Percent, Terrain }
 
+part proofs/link
+
 const speed_of_light = 299.792458  // In meters per microsecond, to go with megahertz.
 
 // Air bends radio waves toward the ground, as if the earth were a third larger than it is.
@@ -91,14 +93,6 @@ pub fn Link.new(terrain: Terrain, from: Antenna, to: Antenna, frequency: Megaher
   }
 }
 
-proof fn is_at_least_its_longer_side(squared: Int, side: Coordinate, cell_size: Length) {
-  require side * side <= squared <= 2_000_000_000_000
-  claim 0.09 * F64(side) <= F64(squared).sqrt() * cell_size <= 2e12
-
-  prove F64(side) * F64(side) <= F64(squared) * 1.0001
-  prove 0.99 * F64(side) <= F64(squared).sqrt()
-}
-
 // A place on a link's path. `offset` is how far it is past the middle, so the same place from the
 // other end differs only in that sign, and every result rounds the same way from both ends.
 // `headroom` is the gap that a flat earth would leave.
@@ -113,8 +107,21 @@ fn Span.place_at(self, offset: F64) -> Place {
   Place { offset, headroom: weighted / (@to.offset - @from.offset) }
 }
 
+// The offset is `step / steps` of the way along a path. The 5 mm is for rounding on the longest
+// one.
+spec fn is_at_step(offset: F64, length: F64, step: Int, steps: Int) -> Bool {
+  opaque
+  (offset + length / 2.0 - F64(step) * (length / F64(steps))).abs() <= 0.005
+}
+
 // Returns the place where the line passes a cell of the profile.
 fn Link.place(self, step: Coordinate) -> Place {
+  proved require 0 < @span_count() and step <= @span_count()
+  claim is_at_step(result.offset, @length, step, @span_count())
+  claim if step == 0 { result.offset == -@length / 2.0 }
+  claim if step == @span_count() { result.offset == @length / 2.0 }
+
+  proof antennas_are_at_the_ends(@length, @span_count())
   if step == 0 {
     return Place { offset: -@length / 2.0, headroom: @start_height }
   }
@@ -124,6 +131,7 @@ fn Link.place(self, step: Coordinate) -> Place {
   }
 
   crossing = @profile.crossing(step)
+  proof crossings_are_evenly_spaced(@length, step, @span_count())
 
   // This is the ground right under the line. The nearest cell's own height won't do, because on a
   // hillside it can be meters higher, and would block links that run along an even slope.
@@ -131,6 +139,12 @@ fn Link.place(self, step: Coordinate) -> Place {
     + @terrain.height(crossing.beside) * crossing.lean
   sight_line = @start_altitude * crossing.left + @end_altitude * crossing.along
   Place { offset: (crossing.along - crossing.left) * @length / 2.0, headroom: sight_line - ground }
+}
+
+fn Link.span(self, index: Coordinate) -> Span {
+  proved require index < @span_count()
+
+  Span { from: @place(index), to: @place(index + 1) }
 }
 
 fn Link.span_count(self) -> Coordinate { @profile.steps() }
@@ -160,6 +174,10 @@ fn Link.clearance(self, place: Place) -> Clearance {
 // most one dip. Newton's method, started as near to x = 0 as the span allows, moves outward to that
 // root and never passes it. So there's no dip if it leaves the span, or if the curve stops rising.
 fn Link.dip(self, span: Span) -> Place? {
+  claim if result is some(dip) {
+    span.from.offset < dip.offset < span.to.offset and identical(dip, span.place_at(dip.offset))
+  }
+
   Span { from, to } = span
   half_squared = @length * @length / 4.0
   cubic = bulge_rate * (to.offset - from.offset)
@@ -182,8 +200,23 @@ fn Link.dip(self, span: Span) -> Place? {
 // A span's least clearance is at its dip or at one of its ends. Its far end is left to the next
 // span, if there is one. The map runs this for every span, so it's inline.
 inline fn Link.worst_place(self, index: Coordinate, span: Span) -> Place {
-  claim if index > 0 { @clearance(result) <= @clearance(span.from) }
+  proved require index < @span_count() and identical(span, @span(index))
 
+  // It's in the span, and no nearer to an antenna than a centimeter.
+  claim span.from.offset <= result.offset <= span.to.offset
+  claim result.offset.abs() <= @length / 2.0 - 0.01
+
+  // It's no worse than the span's start, or than a place that's a centimeter from an antenna.
+  claim if index > 0 { @clearance(result) <= @clearance(span.from) }
+  claim if index == 0 {
+    @clearance(result) <= @clearance(span.place_at(-(@length / 2.0 - 0.01)))
+  }
+
+  claim if index + 1 == @span_count() {
+    @clearance(result) <= @clearance(span.place_at(@length / 2.0 - 0.01))
+  }
+
+  proof a_span_has_room(span.from.offset, span.to.offset, @length, index, @span_count())
   limit = @length / 2.0 - antenna_margin
   is_last = index + 1 == @span_count()
   from = if index == 0 { span.place_at(-limit) } else { span.from }
@@ -196,15 +229,18 @@ inline fn Link.worst_place(self, index: Coordinate, span: Span) -> Place {
 }
 
 spec fn Link.span_clearance(self, index: Coordinate) -> Clearance {
-  @clearance(@worst_place(index, Span { from: @place(index), to: @place(index + 1) }))
+  require index < @span_count()
+
+  @clearance(@worst_place(index, @span(index)))
 }
 
 // Returns a span's worst point.
 fn Link.point(self, index: Coordinate) -> Point {
+  proved require index < @span_count()
   claim result.clearance == @span_clearance(index)
   claim if index > 0 { result.clearance <= @clearance(@place(index)) }
 
-  span = Span { from: @place(index), to: @place(index + 1) }
+  span = @span(index)
   place = @worst_place(index, span)
   is_nearer_start = place.offset - span.from.offset <= span.to.offset - place.offset
   Point {

@@ -95,10 +95,6 @@ test "an even slope blocks nothing" (a: Mast, b: Mast, east: i8, south: i8) {
   expect Link(ground, from, to, one_meter).class(0.0) == :clear
 }
 
-fn Link.span(self, index: Coordinate) -> Span {
-  Span { from: @place(index), to: @place(index + 1) }
-}
-
 test "a link is exactly the same from either end" (seed: u64, a: Mast, b: Mast, required: Percent) {
   ground = hills(seed)
   out = Link(ground, a.antenna(), b.antenna(), one_meter)

@@ -1,0 +1,41 @@
+// Facts about rounding that link.stet's claims rest on.
+part of link
+
+proof fn is_at_least_its_longer_side(squared: Int, side: Coordinate, cell_size: Length) {
+  require side * side <= squared <= 2_000_000_000_000
+  claim 0.09 * F64(side) <= F64(squared).sqrt() * cell_size <= 2e12
+
+  prove F64(side) * F64(side) <= F64(squared) * 1.0001
+  prove 0.99 * F64(side) <= F64(squared).sqrt()
+}
+
+proof fn crossings_are_evenly_spaced(length: F64, step: Coordinate, steps: Coordinate) {
+  require 0 < step < steps, 0.0 <= length <= 2e12
+
+  spec offset = (F64(step) / F64(steps) - F64(steps - step) / F64(steps)) * length / 2.0
+  claim is_at_step(offset, length, step, steps)
+}
+
+proof fn antennas_are_at_the_ends(length: F64, steps: Coordinate) {
+  require 0 < steps, 0.0 <= length <= 2e12
+  claim is_at_step(-length / 2.0, length, 0, steps)
+  claim is_at_step(length / 2.0, length, steps, steps)
+}
+
+// The smallest cell leaves room for both margins, however the offsets were rounded.
+proof fn a_span_has_room(from: F64, to: F64, length: F64, index: Coordinate, steps: Coordinate) {
+  require index < steps, 0.09 * F64(steps) <= length <= 2e12
+  require is_at_step(from, length, index, steps), is_at_step(to, length, index + 1, steps)
+  require if index == 0 { from == -length / 2.0 }
+  require if index + 1 == steps { to == length / 2.0 }
+
+  spec limit = length / 2.0 - 0.01
+  spec start = if index == 0 { -limit } else { from }
+  spec end = if index + 1 == steps { limit } else { to }
+  claim from <= start < end <= to
+  claim -limit <= start and end <= limit
+
+  prove from + 0.07 <= to
+  prove if index > 0 { -length / 2.0 + 0.07 <= from }
+  prove if index + 1 < steps { to <= length / 2.0 - 0.07 }
+}
