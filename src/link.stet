@@ -58,10 +58,13 @@ pub type Link {
 }
   claim @terrain.grid.has(@profile.from) and @terrain.grid.has(@profile.to)
   claim 0.09 * F64(@profile.steps()) <= @length <= 2e12
+  claim @start_altitude.abs() <= 2e6 and @end_altitude.abs() <= 2e6
+  claim 9e-5 <= @wavelength <= 1e5
 
 pub fn Link.new(terrain: Terrain, from: Antenna, to: Antenna, frequency: Megahertz) -> Link {
   require terrain.grid.has(from.cell), terrain.grid.has(to.cell)
 
+  claim never panics
   claim identical(result.terrain, terrain)
   claim result.profile == Profile { from: from.cell, to: to.cell }
   claim result.start_height == from.height and result.end_height == to.height
@@ -79,11 +82,14 @@ pub fn Link.new(terrain: Terrain, from: Antenna, to: Antenna, frequency: Megaher
 
   east = to.cell.x - from.cell.x
   south = to.cell.y - from.cell.y
-  profile = Profile { from: from.cell, to: to.cell }
-  proof is_at_least_its_longer_side(east * east + south * south, profile.steps(), terrain.cell_size)
+  proof is_at_least_its_longer_side(
+    east * east + south * south,
+    max(east.abs(), south.abs()),
+    terrain.cell_size,
+  )
   Link {
     terrain,
-    profile,
+    profile: Profile { from: from.cell, to: to.cell },
     length: F64(east * east + south * south).sqrt() * terrain.cell_size,
     start_height: from.height,
     end_height: to.height,
@@ -117,7 +123,10 @@ spec fn is_at_step(offset: F64, length: F64, step: Int, steps: Int) -> Bool {
 // Returns the place where the line passes a cell of the profile.
 fn Link.place(self, step: Coordinate) -> Place {
   proved require 0 < @span_count() and step <= @span_count()
+  claim never panics
+  claim result.headroom.abs() <= 1e7
   claim is_at_step(result.offset, @length, step, @span_count())
+  claim if 0 < step < @span_count() { @can_test(result) }
   claim if step == 0 { result.offset == -@length / 2.0 }
   claim if step == @span_count() { result.offset == @length / 2.0 }
 
@@ -131,6 +140,7 @@ fn Link.place(self, step: Coordinate) -> Place {
   }
 
   crossing = @profile.crossing(step)
+  proof profile.stays_on_the_map(@profile, @terrain.grid, step)
   proof crossings_are_evenly_spaced(@length, step, @span_count())
 
   // This is the ground right under the line. The nearest cell's own height won't do, because on a
@@ -138,7 +148,9 @@ fn Link.place(self, step: Coordinate) -> Place {
   ground = @terrain.height(crossing.cell) * (1.0 - crossing.lean)
     + @terrain.height(crossing.beside) * crossing.lean
   sight_line = @start_altitude * crossing.left + @end_altitude * crossing.along
-  Place { offset: (crossing.along - crossing.left) * @length / 2.0, headroom: sight_line - ground }
+  offset = (crossing.along - crossing.left) * @length / 2.0
+  proof a_crossing_is_outside_the_margins(offset, @length, step, @span_count())
+  Place { offset, headroom: sight_line - ground }
 }
 
 fn Link.span(self, index: Coordinate) -> Span {
@@ -160,10 +172,17 @@ fn Link.zone_radius(self, place: Place) -> F64 {
   (@wavelength / @length * @distance_product(place)).sqrt()
 }
 
-fn Link.clearance(self, place: Place) -> Clearance {
-  // The type says this too, but a proof that compares two clearances needs it as a claim.
-  claim not result.is_nan()
+// The zone has some width here, and the headroom is far from overflowing.
+spec fn Link.can_test(self, place: Place) -> Bool {
+  @span_count() > 0 and place.offset.abs() <= @length / 2.0 - 0.01 and place.headroom.abs() <= 1e8
+}
 
+fn Link.clearance(self, place: Place) -> Clearance {
+  proved require @can_test(place)
+  claim never panics
+  claim result.is_finite()
+
+  proof a_clearance_is_finite(@wavelength, @length, place)
   100.0 * @gap(place) / @zone_radius(place)
 }
 
@@ -174,6 +193,8 @@ fn Link.clearance(self, place: Place) -> Clearance {
 // most one dip. Newton's method, started as near to x = 0 as the span allows, moves outward to that
 // root and never passes it. So there's no dip if it leaves the span, or if the curve stops rising.
 fn Link.dip(self, span: Span) -> Place? {
+  proved require span.from.offset.is_finite() and span.to.offset.is_finite()
+  claim terminates
   claim if result is some(dip) {
     span.from.offset < dip.offset < span.to.offset and identical(dip, span.place_at(dip.offset))
   }
@@ -186,6 +207,9 @@ fn Link.dip(self, span: Span) -> Place? {
 
   var x = if from.offset > 0.0 { from.offset } else if to.offset < 0.0 { to.offset } else { 0.0 }
   loop {
+    invariant not x.is_nan()
+    decreases Int(u64.max_value() >> 1) - Int(x.abs().bits())
+
     bend = cubic * x * x
     rise = linear - 3.0 * bend
     next = x - (constant + (linear - bend) * x) / rise
@@ -193,6 +217,7 @@ fn Link.dip(self, span: Span) -> Place? {
     // Nearly every span fails this, but by any of its parts, so `and` would make the map slower.
     if not ((rise > 0.0) & (from.offset < next) & (next < to.offset)) { return none }
     if next.abs() <= x.abs() { return span.place_at(next) }
+    proof larger_floats_have_larger_bits(x, next)
     x = next
   }
 }
@@ -201,6 +226,9 @@ fn Link.dip(self, span: Span) -> Place? {
 // span, if there is one. The map runs this for every span, so it's inline.
 inline fn Link.worst_place(self, index: Coordinate, span: Span) -> Place {
   proved require index < @span_count() and identical(span, @span(index))
+  claim never panics
+  claim terminates
+  claim @can_test(result)
 
   // It's in the span, and no nearer to an antenna than a centimeter.
   claim span.from.offset <= result.offset <= span.to.offset
@@ -222,6 +250,16 @@ inline fn Link.worst_place(self, index: Coordinate, span: Span) -> Place {
   from = if index == 0 { span.place_at(-limit) } else { span.from }
   to = if is_last { span.place_at(limit) } else { span.to }
 
+  proof headroom_stays_in_range(span, from.offset, 1e7)
+  proof headroom_stays_in_range(span, to.offset, 1e7)
+  prove every offset: F64 {
+    if from.offset <= offset <= to.offset {
+      Span { from, to }.place_at(offset).headroom.abs() <= 1e8
+    }
+  } by {
+    headroom_stays_in_range(Span { from, to }, offset, 2e7)
+  }
+
   var worst = from
   if @dip(Span { from, to }) is some(dip) and @clearance(dip) < @clearance(worst) { worst = dip }
   if is_last and @clearance(to) < @clearance(worst) { worst = to }
@@ -237,6 +275,8 @@ spec fn Link.span_clearance(self, index: Coordinate) -> Clearance {
 // Returns a span's worst point.
 fn Link.point(self, index: Coordinate) -> Point {
   proved require index < @span_count()
+  claim never panics
+  claim terminates
   claim result.clearance == @span_clearance(index)
   claim if index > 0 { result.clearance <= @clearance(@place(index)) }
 
@@ -262,6 +302,8 @@ spec fn Link.has_terrain_in_zone(self, required: Percent) -> Bool {
 }
 
 pub fn Link.class(self, required: Percent) -> Class {
+  claim never panics
+  claim terminates
   claim (result == :blocked) == not @is_sight_line_open()
   claim (result == :partial) == (@is_sight_line_open() and @has_terrain_in_zone(required))
 
@@ -294,6 +336,8 @@ pub fn Link.class(self, required: Percent) -> Class {
 // Returns the point with the least clearance, or none if both antennas are in one cell. That
 // needn't be the point with the smallest gap, since the zone is widest in the middle.
 pub fn Link.worst_point(self) -> Point? {
+  claim never panics
+  claim terminates
   claim (result is none) == (@profile.from == @profile.to)
   claim if result is some(worst) {
     every index in 0..@span_count() { worst.clearance <= @span_clearance(index) }

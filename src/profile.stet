@@ -22,6 +22,8 @@ pub data Crossing { cell: Cell, beside: Cell, lean: F64, along: F64, left: F64 }
 
 pub fn Profile.crossing(self, step: Coordinate) -> Crossing {
   require step <= @steps(), @steps() > 0
+  claim never panics
+  claim 0.0 <= result.lean <= 1.0 and 0.0 <= result.along <= 1.0 and 0.0 <= result.left <= 1.0
 
   steps = @steps()
   cell = @cell(step)
@@ -29,6 +31,9 @@ pub fn Profile.crossing(self, step: Coordinate) -> Crossing {
   // These say how far the line is from the cell's center, times `steps`. At least one of them is 0.
   east = @from.x * (steps - step) + @to.x * step - cell.x * steps
   south = @from.y * (steps - step) + @to.y * step - cell.y * steps
+  proof a_part_is_a_fraction((east + south).abs(), steps)
+  proof a_part_is_a_fraction(step, steps)
+  proof a_part_is_a_fraction(steps - step, steps)
   Crossing {
     cell,
     beside: Cell { x: cell.x + east.sign(), y: cell.y + south.sign() },
@@ -36,6 +41,11 @@ pub fn Profile.crossing(self, step: Coordinate) -> Crossing {
     along: F64(step) / F64(steps),
     left: F64(steps - step) / F64(steps),
   }
+}
+
+proof fn a_part_is_a_fraction(part: Coordinate, whole: Coordinate) {
+  require part <= whole, whole > 0
+  claim 0.0 <= F64(part) / F64(whole) <= 1.0
 }
 
 // Returns the whole number that's nearest to `step / steps` of the way from `from` to `to`. A tie

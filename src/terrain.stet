@@ -8,6 +8,9 @@ pub type Length = F64 where 0.1 <= it <= 1_000_000.0, "has to be from 0.1 to 1,0
 pub type Height = F64 where 0.0 <= it <= 100_000.0, "has to be from 0 to 100,000 meters"
 pub type Percent = F64 where 0.0 <= it <= 100.0, "has to be from 0 to 100 percent"
 
+// Any ground's height. Generated ground stays far inside this, between 0 and the relief.
+pub type Altitude = F64 where -1_000_000.0 <= it <= 1_000_000.0
+
 pub data Landscape {
   seed: u64,
   relief: Height,         // The ground stays between 0 and this.
@@ -18,13 +21,18 @@ pub data Landscape {
 
 pub type Terrain { pub readonly grid: Grid, pub readonly cell_size: Length, heights: List<F64> }
   claim @heights.size == @grid.cell_count()
+  claim every height in @heights { -1_000_000.0 <= height <= 1_000_000.0 }
 
-pub fn Terrain.new(grid: Grid, cell_size: Length, height_of: pure fn(Cell) -> F64) -> Terrain {
-  heights = parallel.filled_by(grid.cell_count(), index => height_of(grid.cell_at(index)))
+pub fn Terrain.new(grid: Grid, cell_size: Length, height_of: pure fn(Cell) -> Altitude) -> Terrain {
+  heights = parallel.filled_by(grid.cell_count(), index => F64(height_of(grid.cell_at(index))))
   Terrain { grid, cell_size, heights }
 }
 
-pub fn Terrain.height(self, cell: Cell) -> F64 { @heights[@grid.index_of(cell)] }
+pub fn Terrain.height(self, cell: Cell) -> F64 {
+  claim -1_000_000.0 <= result <= 1_000_000.0
+
+  @heights[@grid.index_of(cell)]
+}
 
 // If several cells are equally high, this is the first of them, row by row.
 pub fn Terrain.summit(self) -> Cell {

@@ -32,10 +32,44 @@ proof fn a_span_has_room(from: F64, to: F64, length: F64, index: Coordinate, ste
   spec limit = length / 2.0 - 0.01
   spec start = if index == 0 { -limit } else { from }
   spec end = if index + 1 == steps { limit } else { to }
-  claim from <= start < end <= to
+  claim -1e12 <= from <= start < end <= to <= 1e12
+  claim to - from >= 0.04 and end - start >= 0.04
   claim -limit <= start and end <= limit
 
   prove from + 0.07 <= to
   prove if index > 0 { -length / 2.0 + 0.07 <= from }
   prove if index + 1 < steps { to <= length / 2.0 - 0.07 }
+}
+
+proof fn a_crossing_is_outside_the_margins(
+  offset: F64,
+  length: F64,
+  step: Coordinate,
+  steps: Coordinate,
+) {
+  require 0 < step < steps, 0.09 * F64(steps) <= length <= 2e12
+  require is_at_step(offset, length, step, steps)
+  claim offset.abs() <= length / 2.0 - 0.01
+}
+
+proof fn headroom_stays_in_range(span: Span, offset: F64, most: F64) {
+  require -1e12 <= span.from.offset <= offset <= span.to.offset <= 1e12
+  require span.to.offset - span.from.offset >= 0.04
+  require span.from.headroom.abs() <= most, span.to.headroom.abs() <= most, 1.0 <= most <= 1e9
+  claim span.place_at(offset).headroom.abs() <= most + 1.0
+}
+
+proof fn a_clearance_is_finite(wavelength: F64, length: F64, place: Place) {
+  require 9e-5 <= wavelength <= 1e5, 0.09 <= length <= 2e12
+  require place.offset.abs() <= length / 2.0 - 0.01, place.headroom.abs() <= 1e8
+
+  spec product = (length / 2.0 + place.offset) * (length / 2.0 - place.offset)
+  spec gap = place.headroom - bulge_rate * product
+  claim (100.0 * gap / (wavelength / length * product).sqrt()).is_finite()
+}
+
+// So a search that only moves outward has a finite number of steps left.
+proof fn larger_floats_have_larger_bits(a: F64, b: F64) {
+  require a.abs() < b.abs()
+  claim a.abs().bits() < b.abs().bits() < 1 << 63
 }
