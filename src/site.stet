@@ -18,6 +18,21 @@ pub data InvalidSite { role: Role, text: Text, problem: Problem }
 
 // Reads sites such as "Bald Knob,120,45,30". The transmitters come first in the result.
 pub fn parse_all(transmitters: [Text], receivers: [Text], grid: Grid) -> List<Site> {
+  claim if succeeds { result.size == transmitters.size + receivers.size }
+  claim if succeeds {
+    every index, site in result { (site.role == :transmitter) == (index < transmitters.size) }
+  }
+
+  claim if succeeds {
+    every site in result { grid.has(site.antenna.cell) }
+  }
+
+  claim if succeeds {
+    every second in 0..result.size {
+      every first in 0..second { result[first].name != result[second].name }
+    }
+  }
+
   var sites = List<Site>()
   for text in transmitters { add(edit sites, text, :transmitter, grid) }
   for text in receivers { add(edit sites, text, :receiver, grid) }

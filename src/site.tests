@@ -22,3 +22,15 @@ test "two sites can share a cell, but not a name" {
     ..,
   }
 }
+
+test "a name can't repeat any earlier site's, in either role" {
+  (transmitters, receivers) = each(
+    (["a,1,1,5", "b,2,2,5", "b,3,3,5"], ["c,4,4,5", "d,5,5,5"]),
+    (["a,1,1,5", "b,2,2,5", "c,3,3,5"], ["d,4,4,5", "d,5,5,5"]),
+  )
+  expect parse_all(
+    transmitters.map(text => "{text}"),
+    receivers.map(text => "{text}"),
+    map,
+  ) fails InvalidSite { problem: :name_taken, .. }
+}

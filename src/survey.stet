@@ -3,7 +3,7 @@ import ./coverage { Coverage }
 import ./grid { Cell }
 import ./link { Antenna, Class, Link, Point, Radio }
 import ./site { Site }
-import ./terrain { Height, Terrain }
+import ./terrain { Height, Percent, Terrain }
 
 // `receiver_height` is for the map. A receiver station has a height of its own.
 pub data Survey { terrain: Terrain, radio: Radio, sites: List<Site>, receiver_height: Height }
@@ -104,5 +104,15 @@ pub proof fn the_map_agrees_with_the_table(survey: Survey, transmitter: Size, st
   claim if survey.coverage() returns map
       and survey.hop(survey.sites[transmitter], station) returns hop {
     map.class(station.antenna.cell).rank >= hop.class.rank
+  }
+}
+
+pub proof fn asking_for_less_never_worsens_a_cell(strict: Survey, lower: Percent, index: Size) {
+  require every site in strict.sites { strict.terrain.grid.has(site.antenna.cell) }
+  require lower <= strict.radio.required, index < strict.terrain.grid.cell_count()
+
+  spec lenient = Survey { ..strict, radio: Radio { ..strict.radio, required: lower } }
+  claim if strict.coverage() returns strict_map and lenient.coverage() returns lenient_map {
+    lenient_map.classes[index].rank >= strict_map.classes[index].rank
   }
 }
