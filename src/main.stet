@@ -3,12 +3,14 @@ import cli
 import io
 import system
 import ./backdrop
+import ./coverage { Coverage }
 import ./grid { Grid, Side }
+import ./image
 import ./link { Megahertz, Radio }
 import ./marks
 import ./report
 import ./site
-import ./survey { Survey }
+import ./survey { Hop, Survey }
 import ./terrain { Height, Landscape, Length, Percent }
 
 // Maps where transmitters reach over generated hills, and lists the links between the sites.
@@ -47,6 +49,13 @@ Options is cli.Cli {
 }
 
 fn Options.survey(self) -> Survey {
+  claim if succeeds {
+    result.terrain.grid == Grid { width: @width, height: @height }
+      and result.terrain.cell_size == @cell_size
+      and result.radio == Radio { frequency: @frequency, required: @clearance }
+      and result.receiver_height == @receiver_height
+  }
+
   map = Grid { width: @width, height: @height }
   sites = site.parse_all(@transmitters, @receivers, map)
   landscape = Landscape {
@@ -66,13 +75,28 @@ fn Options.survey(self) -> Survey {
 }
 
 fn run(options: Options) {
+  // The picture that's encoded has the size that was asked for.
+  claim before image.Image.to_ppm(picture) {
+    picture.grid == Grid { width: options.width, height: options.height }
+  }
+
+  // It has its marks, unless they were turned off.
+  claim before image.Image.to_ppm(_) { options.no_marks or marks.draw called }
+  claim if options.no_marks { marks.draw never called }
+
+  // The table is never printed without its map.
+  claim before print_report(_, _, _) { io.save_or_print returned _ }
+
   area = options.survey()
   hops = area.hops()
   coverage = area.coverage()
   var picture = backdrop.draw(area.terrain, coverage)
   if not options.no_marks { marks.draw(edit picture, area.sites, hops) }
   io.save_or_print(options.out.path(), add => add(picture.to_ppm()))
+  print_report(area, coverage, hops)
+}
 
+fn print_report(area: Survey, coverage: Coverage, hops: [Hop]) {
   var sections: List<Text> = [
     report.terrain_summary(area) + report.coverage_summary(area, coverage),
   ]

@@ -106,18 +106,20 @@ test "a map that can't be written is an error" with scenarios {
   with_tool(() => {
     result = run_command("{plain} -o missing/map.ppm")
     expect result.exit_code == 1 and result.stderr.contains("no such file or folder")
+    expect result.stderr.starts_with("ridge-radio: can't write ") and result.stdout == ""
   })
 }
 
 // The colors of the three classes on level ground.
-const green = [59, 160, 128]
-const amber = [193, 155, 65]
-const gray = [114, 119, 133]
+const green: List<Int> = [59, 160, 128]
+const amber: List<Int> = [193, 155, 65]
+const gray: List<Int> = [114, 119, 133]
 
-// Returns a pixel of the map that was written for the plain.
-fn map_pixel(x: Int, y: Int) -> List<Int> {
-  body = (read_file_bytes("map.ppm") else panic("the map wasn't written")).last_items(41 * 3 * 3)
-  body[(41 * y + x) * 3..][..3].map(byte => Int(byte))
+// Returns a pixel of the map that was written, which has the plain's size by default.
+fn map_pixel(x: Int, y: Int, width: Int = 41, height: Int = 3) -> List<Int> {
+  file = read_file_bytes("map.ppm") else panic("the map wasn't written")
+  body = file.strip_prefix("P6\n{width} {height}\n255\n") else panic("the header is wrong")
+  body[(width * y + x) * 3..][..3].map(byte => Int(byte))
 }
 
 test "the map agrees with the table about a station's cell" with scenarios {
@@ -168,6 +170,40 @@ test "--clearance applies to the map too" with scenarios {
   with_tool(() => {
     expect classes_on_map("-t a,0,1,10 --clearance 30") == "ccccc{"p".repeat(22)}{"b".repeat(14)}"
     expect classes_on_map("-t a,0,1,10 --clearance 0") == "{"c".repeat(27)}{"b".repeat(14)}"
+  })
+}
+
+test "the map shows the sites and links, unless --no-marks is given" with scenarios {
+  // From the tower, Farm is clear, and Mill partially obstructed with its worst point halfway.
+  area = "-o map.ppm --relief 0 --width 60 --height 40 --cell-size 400 -f 299.792458"
+  sites = "-t Tower,5,5,40 -r Farm,5,35,140 -r Mill,55,5,40 -r Pit,55,35,0"
+  (white, red) = ([255, 255, 255], [214, 24, 40])
+  marked = [
+    (1, 9, white),    // The foot of the tower.
+    (55, 35, white),  // Pit's dot.
+    (5, 20, white),   // The line to Farm.
+    (20, 5, red),     // A dash on the way to Mill.
+    (33, 8, red),     // A tip of its cross.
+  ]
+
+  with_tool(() => {
+    with_marks = run_command("{area} {sites}")
+    for (x, y, color) in marked { expect map_pixel(x, y, 60, 40) == color }
+
+    expect run_command("{area} {sites} --no-marks") == with_marks
+    for (x, y, _) in marked { expect [green, amber, gray].has(map_pixel(x, y, 60, 40)) }
+  })
+}
+
+test "a report has no empty table" with scenarios {
+  summary = """
+    Terrain: 41 x 3 cells of 1000 m, highest at 0,0 (0.0 m)
+    Coverage at 10 m above the ground: 0.0% clear, 0.0% partially obstructed, 100.0% blocked
+
+    """
+  with_tool(() => {
+    expect run_command(plain) == CommandResult { stdout: summary }
+    expect not run_command("{plain} -r a,0,1,20").stdout.contains("Links")
   })
 }
 
