@@ -18,6 +18,22 @@ test "the edges are lit like the middle" {
     == light_on_plane(0.25, 0.5)
 }
 
+test "the light depends on the slope, whatever the cell size or the map's width" {
+  (cell_size, width) = each((50.0, 3), (1.0, 1))
+  plane = Terrain(Grid { width, height: 3 }, cell_size, at => F64(at.y) * cell_size * 0.25)
+  expect hillshade(plane, Cell { x: 0, y: 1 }) == light_on_plane(0.0, 0.25)
+}
+
+test "the map lights each cell by its own slope, and high ground is paler" {
+  heights = [0.0, 0.0, 50.0, 100.0, 100.0, 100.0, 50.0, 0.0, 0.0]
+  ground = Terrain(Grid { width: 9, height: 1 }, 200.0, cell => heights[cell.x])
+  picture = draw(ground, Coverage(ground, Radio { frequency: 146.0, required: 60.0 }, [], 10.0))
+  reds = List.filled_by(9, x => picture.pixel(Cell { x, y: 0 }).red)
+  (valley, west_face, top, east_face) = (reds[0], reds[2], reds[4], reds[6])
+  expect east_face < valley < west_face
+  expect valley < top
+}
+
 test "in any light, clear cells are green, partly obstructed ones amber and blocked ones gray" (
   seed: u64,
 ) {

@@ -47,3 +47,78 @@ test "a site and its whole number show even in a corner" {
 test "a number's digits are side by side" {
   expect number_shape(17).first_items(3) == ["..#...#####.", ".##.......#.", "..#......#.."]
 }
+
+// Returns a row of text for each row of pixels: # for white, x for red, + for ink and . for none.
+fn sketch(image: Image) -> Text {
+  symbols = [
+    (Pixel { red: 255, green: 255, blue: 255 }, "#"),
+    (Pixel { red: 214, green: 24, blue: 40 }, "x"),
+    (ink, "+"),
+    (blank, "."),
+  ]
+
+  var text = ""
+  for y in 0..image.grid.height {
+    for x in 0..image.grid.width {
+      pixel = image.pixel(Cell { x, y })
+      text.add(symbols.first_where(((color, _)) => color == pixel)?.1 else "?")
+    }
+
+    text.add("\n")
+  }
+
+  text
+}
+
+test "a transmitter is a triangle and a receiver a dot, numbered and joined by their links" {
+  sites = [Site { ..station(5, 5), role: :transmitter }, station(47, 19), station(5, 23)]
+  worst = Point {
+    cell: Cell { x: 32, y: 14 },
+    distance: 1.0,
+    gap: 1.0,
+    zone_radius: 1.0,
+    clearance: 1.0,
+  }
+
+  hops = [
+    Hop { from: sites[0], to: sites[1], length: 1.0, class: :partial, worst },
+    Hop { from: sites[1], to: sites[2], length: 1.0, class: :clear, worst },
+    Hop { from: sites[0], to: sites[2], length: 1.0, class: :blocked, worst },
+  ]
+
+  var image = Image(Grid { width: 66, height: 29 }, _ => shading.black)
+  draw(edit image, sites, hops)
+  expected = """
+    ....+++...........................................................
+    ....+#+........+++................................................
+    ...++#++......++#+................................................
+    ...+###+......+##+................................................
+    ..++###++.....++#+................................................
+    ..+#####+xx....+#+................................................
+    .++#####++####.+#+................................................
+    .+#######+####++#++...............................................
+    ++#######++###+###+x..............................................
+    +#########+.##+++++xxxx...........................................
+    +++++++++++....#xxxxxx####..####.####.............................
+    ..................xxxx#######xx###xx#.............................
+    .....................x#######xxx#xxx#.............................
+    ........................######xxxxx##.............................
+    ...........................#x##xxx####............................
+    ............................##xxxxx######...............+++++.....
+    ............................#xxx#xxx####xxxx.+++++.....++###++....
+    ............................#xx###xx####xxxx++###++....+#+++#+....
+    ............................####.####..#xxxx+#####+....+++++#+....
+    .............++++++.......................xx+#####+......++#++....
+    ...+++++.....+####++............##########..+#####+.....++#++.....
+    ..++###++....+++++#+.###########............++###++....++#++++....
+    ..+#####+..###++++#+#........................+++++.....+#####+....
+    ..+#####+##...+###++...................................+++++++....
+    ..+#####+.....++++#+..............................................
+    ..++###++....+++++#+..............................................
+    ...+++++.....+####++..............................................
+    .............++++++...............................................
+    ..................................................................
+
+    """
+  expect sketch(image) == expected
+}
