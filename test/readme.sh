@@ -1,0 +1,29 @@
+#!/bin/sh
+# Runs README.md's two examples, as they're written there, through the built program, $PROGRAM.
+set -eu
+readme="$(dirname "$0")/../README.md"
+
+# Takes an example's number, and runs it.
+run_example() {
+  arguments=$(sed -n 's|^    tmp/main ||p' "$readme" | sed -n "$1p")
+  [ -n "$arguments" ] || { echo "README.md has no example $1"; exit 1; }
+  "$PROGRAM" $arguments > out
+}
+
+# Takes a PPM file's name, width and height.
+expect_picture() {
+  printf 'P6\n%s %s\n255\n' "$2" "$3" > header
+  head -n 3 "$1" | cmp - header
+  body=$(($(wc -c < "$1") - $(wc -c < header)))
+  [ "$body" -eq $(($2 * $3 * 3)) ] || { echo "$1: $body bytes"; exit 1; }
+}
+
+# The first example prints the fenced block.
+run_example 1
+awk '/^```/ { fences++; next } fences == 1' "$readme" | diff - out
+expect_picture map.ppm 640 480
+
+# The second draws the terrain alone, and begins by naming its highest cell.
+run_example 2
+head -n 1 out | grep -E '^Terrain: 800 x 600 cells of 50 m, highest at [0-9]+,[0-9]+ '
+expect_picture hills.ppm 800 600
