@@ -221,7 +221,7 @@ fn ModelPath.least_clearance(self) -> F64 {
 }
 
 // These run from far under the distance to a handheld's worst point to far over the horizon.
-const cell_sizes = [0.1, 3.0, 30.0, 200.0, 2000.0, 9000.0, 40_000.0]
+const cell_sizes = [0.1, 3.0, 30.0, 200.0, 2000.0, 9000.0, 40_000.0, 1_000_000.0]
 
 test "the worst point is the worst anywhere on the path" (
   seed: u64,
@@ -283,6 +283,18 @@ test "a level hop's clearance doesn't depend on the cell size" (
     a = Antenna { cell: Cell { x: 0, y: 0 }, height: F64(from) / 2.0 }
     b = Antenna { cell: Cell { x: count, y: 0 }, height: F64(to) / 2.0 }
     (Link(ground, a, b, mhz).worst_point() else panic("the ends are apart")).clearance
+  })
+
+  expect (clearances[0] - clearances[1]).abs() < 1e-4
+}
+
+test "a level hop's clearance is the same over thousands of cells as over two" {
+  (length, height) = (each(3000.0, 27_000.0), each(0.0, 1.5, 30.0))
+  clearances = [1, 29_999].map(count => {
+    ground = strip(List.filled(count + 1, 0.0), length / F64(count))
+    tower = Antenna { cell: Cell { x: 0, y: 0 }, height: 60.0 }
+    station = Antenna { cell: Cell { x: count, y: 0 }, height }
+    (Link(ground, tower, station, 146.0).worst_point() else panic("the ends are apart")).clearance
   })
 
   expect (clearances[0] - clearances[1]).abs() < 1e-4
