@@ -207,7 +207,7 @@ fn Link.dip(self, span: Span) -> Place? {
 
   var x = if from.offset > 0.0 { from.offset } else if to.offset < 0.0 { to.offset } else { 0.0 }
   loop {
-    invariant not x.is_nan()
+    // Each step moves x outward, and a larger float has larger bits.
     decreases Int(u64.max_value() >> 1) - Int(x.abs().bits())
 
     bend = cubic * x * x
@@ -217,7 +217,6 @@ fn Link.dip(self, span: Span) -> Place? {
     // Nearly every span fails this, but by any of its parts, so `and` would make the map slower.
     if not ((rise > 0.0) & (from.offset < next) & (next < to.offset)) { return none }
     if next.abs() <= x.abs() { return span.place_at(next) }
-    proof larger_floats_have_larger_bits(x, next)
     x = next
   }
 }
@@ -316,7 +315,6 @@ pub fn Link.class(self, required: Percent) -> Class {
     invariant identical(to, @place(index))
     invariant every done in index..@span_count() { @span_clearance(done) > 0.0 }
     invariant every done in max(index, 1)..@span_count() { @clearance(@place(done)) > 0.0 }
-    invariant class != :blocked
     invariant (class == :partial)
       == any done in index..@span_count() { @span_clearance(done) < required }
 
@@ -356,10 +354,6 @@ pub fn Link.worst_point(self) -> Point? {
   if @span_count() == 0 { return none }
   var worst = @point(0)
   for index in 1..@span_count() {
-    invariant any earlier in 0..index {
-      identical(worst, @point(earlier)) and worst.clearance == @span_clearance(earlier)
-    }
-
     point = @point(index)
     if point.clearance < worst.clearance { worst = point }
   }

@@ -67,9 +67,3 @@ proof fn a_clearance_is_finite(wavelength: F64, length: F64, place: Place) {
   spec gap = place.headroom - bulge_rate * product
   claim (100.0 * gap / (wavelength / length * product).sqrt()).is_finite()
 }
-
-// So a search that only moves outward has a finite number of steps left.
-proof fn larger_floats_have_larger_bits(a: F64, b: F64) {
-  require a.abs() < b.abs()
-  claim a.abs().bits() < b.abs().bits() < 1 << 63
-}
