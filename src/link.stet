@@ -57,6 +57,8 @@ pub type Link {
   wavelength: F64,
 }
   claim @terrain.grid.has(@profile.from) and @terrain.grid.has(@profile.to)
+
+  // These follow from the options' limits, with room for rounding, and keep a clearance finite.
   claim 0.09 * F64(@profile.steps()) <= @length <= 2e12
   claim @start_altitude.abs() <= 2e6 and @end_altitude.abs() <= 2e6
   claim 9e-5 <= @wavelength <= 1e5
@@ -113,8 +115,7 @@ fn Span.place_at(self, offset: F64) -> Place {
   Place { offset, headroom: weighted / (@to.offset - @from.offset) }
 }
 
-// The offset is `step / steps` of the way along a path. The 5 mm is for rounding on the longest
-// one.
+// The offset is `step / steps` of the way along a path. The 5 mm allows for rounding.
 spec fn is_at_step(offset: F64, length: F64, step: Int, steps: Int) -> Bool {
   opaque
   (offset + length / 2.0 - F64(step) * (length / F64(steps))).abs() <= 0.005
@@ -248,16 +249,7 @@ inline fn Link.worst_place(self, index: Coordinate, span: Span) -> Place {
   is_last = index + 1 == @span_count()
   from = if index == 0 { span.place_at(-limit) } else { span.from }
   to = if is_last { span.place_at(limit) } else { span.to }
-
-  proof headroom_stays_in_range(span, from.offset, 1e7)
-  proof headroom_stays_in_range(span, to.offset, 1e7)
-  prove every offset: F64 {
-    if from.offset <= offset <= to.offset {
-      Span { from, to }.place_at(offset).headroom.abs() <= 1e8
-    }
-  } by {
-    headroom_stays_in_range(Span { from, to }, offset, 2e7)
-  }
+  proof a_part_of_a_span_stays_in_range(span, from, to)
 
   var worst = from
   if @dip(Span { from, to }) is some(dip) and @clearance(dip) < @clearance(worst) { worst = dip }

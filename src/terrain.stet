@@ -24,6 +24,7 @@ pub type Terrain { pub readonly grid: Grid, pub readonly cell_size: Length, heig
   claim every height in @heights { -1_000_000.0 <= height <= 1_000_000.0 }
 
 pub fn Terrain.new(grid: Grid, cell_size: Length, height_of: pure fn(Cell) -> Altitude) -> Terrain {
+  // To fill a List<Altitude>, `filled_by` would need twice the memory.
   heights = parallel.filled_by(grid.cell_count(), index => F64(height_of(grid.cell_at(index))))
   Terrain { grid, cell_size, heights }
 }

@@ -59,6 +59,25 @@ proof fn headroom_stays_in_range(span: Span, offset: F64, most: F64) {
   claim span.place_at(offset).headroom.abs() <= most + 1.0
 }
 
+proof fn a_part_of_a_span_stays_in_range(span: Span, from: Place, to: Place) {
+  require -1e12 <= span.from.offset <= from.offset < to.offset <= span.to.offset <= 1e12
+  require span.to.offset - span.from.offset >= 0.04, to.offset - from.offset >= 0.04
+  require span.from.headroom.abs() <= 1e7, span.to.headroom.abs() <= 1e7
+  require identical(from, span.from) or identical(from, span.place_at(from.offset))
+  require identical(to, span.to) or identical(to, span.place_at(to.offset))
+  claim from.headroom.abs() <= 2e7 and to.headroom.abs() <= 2e7
+  claim every offset: F64 {
+    if from.offset <= offset <= to.offset {
+      Span { from, to }.place_at(offset).headroom.abs() <= 1e8
+    }
+  } by {
+    headroom_stays_in_range(Span { from, to }, offset, 2e7)
+  }
+
+  headroom_stays_in_range(span, from.offset, 1e7)
+  headroom_stays_in_range(span, to.offset, 1e7)
+}
+
 proof fn a_clearance_is_finite(wavelength: F64, length: F64, place: Place) {
   require 9e-5 <= wavelength <= 1e5, 0.09 <= length <= 2e12
   require place.offset.abs() <= length / 2.0 - 0.01, place.headroom.abs() <= 1e8
