@@ -44,17 +44,32 @@ It exits with 2 for a bad option or site, with 1 if it can't write, and with 102
 The model is geometry alone, over an earth of 4/3 its real radius. It has no trees, buildings or signal strength.
 
 ## What's proved
-These hold for every call that returns.
+Working out a link's class and worst point always ends, never panics, and gives a finite clearance, for any two antennas on the map. The rest holds for every call that returns.
+
+**Profiles**
 - A profile runs from the transmitter's cell to the target's, and each cell is next to the one before it. It stays within half a cell of the straight line, has the same cells from either end, and offers a point to test at every cell between them.
-- The points that are tested are the one at each cell between a link's ends, and the one that's found to be worst in each piece of the path from a cell to the next. Given their clearances, a link is blocked exactly when one is 0 or less, and partially obstructed exactly when all are above 0 and one is under the required percentage.
+
+**Links**
+- A link starts from its two antennas' cells and heights, the distance between them and its frequency's wavelength. The places where it passes its cells are evenly spaced along it, to within 5 mm.
+- The points that are tested are the one at each cell between a link's ends, and the one that's found to be worst in each piece of the path from a cell to the next. That one lies in its piece, and is at least a centimeter from both antennas. In a piece that ends at an antenna, it's no better than the point a centimeter from that antenna.
+- Given those points' clearances, a link is blocked exactly when one is 0 or less, and partially obstructed exactly when all are above 0 and one is under the required percentage.
 - A link with less clearance never gets a better class than one with more, and requiring less never makes a link's class worse.
 - The worst point is one of those points, none has less clearance, and it agrees with the link's class.
-- Each cell's coverage is the best of the classes that it gets from the transmitters.
-- The encoded PPM is its header and then exactly width x height x 3 bytes.
+
+**The table and the map**
+- The sites are all on the map and have different names, and the transmitters come first.
+- The table's list of links has each pair of sites once. Each has the class, length and worst point of the link between those two antennas, at the frequency and percentage that the options give.
+- Each cell's coverage is the best class that any transmitter's link gives it, by the same test, for an antenna of `--receiver-height`. So a station of that height never has a worse class on the map than a transmitter's link to it has in the table. Requiring less clearance never makes a cell worse.
+- The encoded PPM is its header and then exactly width x height x 3 bytes, for the width and height that the options give.
+- The marks' drawing is run before the map is encoded, unless `--no-marks` is given, and then it isn't run. The report is printed only once the map has been written.
 
 ## What's only tested
-- That the worst point of each piece is found, and so that no ground between two cells is missed. It's compared with a plain search of the whole path, with cells from 0.1 m to 40 km, and a level hop is compared across cell sizes.
+- That the point that's found in a piece is the worst in all of it, and so that no ground between two cells is missed. It's compared with a plain search of the whole path, with cells from 0.1 m to 1,000 km, and a level hop is compared across cell sizes, over as many as 30,000 cells.
+- The clearance itself: the ground's height under the line, the earth's bulge and the zone's radius. They're compared with handbook values and with a plain version.
+- That a link has the same class and clearance from either end.
 - The worst point's distance, gap, zone and cell.
-- The clearance itself: the ground's height, the earth's bulge and the zone's radius. They're compared with handbook values and with a plain version, and from both ends of a link. That a clearance is a number at all is checked at run time.
-- That the map and the table give each link the right antennas, frequency and percentage, and so agree.
-- The terrain, reading the options, the printed table, the map's colors and marks, the PPM header's text and saving the file.
+- The terrain, reading the options and each site's text, the printed table, the map's colors, what the marks look like and where they go, the PPM header's text, and that the encoded bytes are what's saved.
+- The two examples above, which test/readme.sh runs as they're written here.
+
+## What's checked at run time
+- That each cell's ground has a height within 1,000 km of 0, as the terrain is made. The proof that a clearance is finite starts from that.
