@@ -39,3 +39,9 @@ test "the summit is the highest cell" {
   peak = Cell { x: 10, y: 2 }
   expect Terrain(small, 30.0, cell => if cell == peak { 9.0 } else { 1.0 }).summit() == peak
 }
+
+test "no cell is higher than the summit, however low the hills are" (seed: u64) {
+  ground = generate(Landscape { ..hill_country, seed, relief: each(0.5, 400.0) }, small, 500.0)
+  top = ground.height(ground.summit())
+  expect ground.heights.all(height => height <= top)
+}
