@@ -46,11 +46,7 @@ pub fn Survey.hops(self) -> List<Hop> {
     // Each earlier site has been paired with all those after it.
     invariant 2 * hops.size == index * (2 * @sites.size - index - 1)
 
-    for other in index + 1..@sites.size {
-      invariant every hop in hops { identical(hop, @hop(hop.from, hop.to)) }
-
-      hops.push(@hop(from, @sites[other]))
-    }
+    for other in index + 1..@sites.size { hops.push(@hop(from, @sites[other])) }
   }
 
   hops

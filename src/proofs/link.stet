@@ -73,9 +73,6 @@ proof fn a_part_of_a_span_stays_in_range(span: Span, from: Place, to: Place) {
   } by {
     headroom_stays_in_range(Span { from, to }, offset, 2e7)
   }
-
-  headroom_stays_in_range(span, from.offset, 1e7)
-  headroom_stays_in_range(span, to.offset, 1e7)
 }
 
 proof fn a_clearance_is_finite(wavelength: F64, length: F64, place: Place) {
