@@ -26,3 +26,8 @@ expect_text err 'Knob,640,0,30'
 
 expect_exit 0 "$PROGRAM" --help
 expect_text out usage
+
+# A map that's sent to standard output has nothing after its 20 x 10 pixels.
+expect_exit 0 "$PROGRAM" -o /dev/stdout -f 915 --width 20 --height 10
+body=$(($(wc -c < out) - $(head -n 3 out | wc -c)))
+[ "$body" -eq 600 ] || { echo "expected a body of 600 bytes, but got $body"; exit 1; }
