@@ -10,7 +10,7 @@
 4. The point that the table names is the worst one anywhere on the path, to within 0.001 of a percentage point.
 5. The map shows each cell's best class from any transmitter, by the same test as the table.
 6. A link has the same class and clearance from either end.
-7. The PPM body is exactly width times height times three bytes.
+7. The PPM body is exactly width times height times three bytes, in a file or a pipe.
 8. On level ground, a hop's clearance doesn't depend on the cell size.
 
 ## Other rules

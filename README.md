@@ -39,6 +39,8 @@ To look for a site, draw the terrain alone. The first line of output names the h
 
     tmp/main -o hills.ppm -f 146 --seed 7 --width 800 --height 600 --cell-size 50 --relief 900
 
+To pipe the map to another program, use `-o /dev/stdout`. Whenever the map goes where standard output does, the report is printed on standard error instead.
+
 It exits with 2 for a bad option or site, with 1 if it can't write, and with 102 if the map is too large for memory. On four cores, one transmitter takes under a second at 640 x 480, about 3 seconds at 2,000 x 2,000, and about 10 seconds and 240 MB at 4,000 x 4,000.
 
 The model is geometry alone, over an earth of 4/3 its real radius. It has no trees, buildings or signal strength.
@@ -68,7 +70,7 @@ Working out a link's class and worst point always ends, never panics, and gives 
 - The clearance itself: the ground's height under the line, the earth's bulge and the zone's radius. They're compared with handbook values and with a plain version.
 - That a link has the same class and clearance from either end.
 - The worst point's distance, gap, zone and cell.
-- The terrain, reading the options and each site's text, the printed table, the map's colors, what the marks look like and where they go, the PPM header's text, and that the encoded bytes are what's saved.
+- The terrain, reading the options and each site's text, the printed table, the map's colors, what the marks look like and where they go, the PPM header's text, and that the encoded bytes are what's saved or piped, with none of the report.
 - The two examples above, which test/readme.sh runs as they're written here.
 
 ## What's checked at run time

@@ -2,6 +2,7 @@
 import cli
 import io
 import system
+import unix { Stderr }
 import ./backdrop
 import ./coverage { Coverage }
 import ./grid { Grid, Side }
@@ -85,24 +86,41 @@ fn run(options: Options) {
   claim if options.no_marks { marks.draw never called }
 
   // The table is never printed without its map.
-  claim before print_report(_, _, _) { io.save_or_print returned _ }
+  claim before print_report(_, _) { io.save_or_print returned _ }
 
   area = options.survey()
   hops = area.hops()
   coverage = area.coverage()
   var picture = backdrop.draw(area.terrain, coverage)
   if not options.no_marks { marks.draw(edit picture, area.sites, hops) }
+
+  // This is asked first, since saving replaces a file that standard output may be going to.
+  map_takes_stdout = is_standard_output(options.out.path())
   io.save_or_print(options.out.path(), add => add(picture.to_ppm()))
-  print_report(area, coverage, hops)
+  print_report(report_text(area, coverage, hops), map_takes_stdout)
 }
 
-fn print_report(area: Survey, coverage: Coverage, hops: [Hop]) {
+// A path that can't be examined counts as a file of its own. If it's unusable, the save says why.
+fn is_standard_output(path: Path) -> Bool {
+  io.is_same_file(path, "/dev/stdout") catch _ { false }
+}
+
+fn report_text(area: Survey, coverage: Coverage, hops: [Hop]) -> Text {
   var sections: List<Text> = [
     report.terrain_summary(area) + report.coverage_summary(area, coverage),
   ]
   if not area.sites.is_empty() { sections.push(report.site_table(area)) }
   if not hops.is_empty() { sections.push(report.link_table(area, hops)) }
-  io.with_stdout(add => add(sections.join("\n")))
+  sections.join("\n")
+}
+
+// The report never shares a stream with the map, where it would become part of the PPM's body.
+fn print_report(text: Str, map_takes_stdout: Bool) {
+  if not map_takes_stdout {
+    io.with_stdout(add => add(text))
+  } else if Stderr.write(text) is :failed(reason) {
+    fail io.Error { path: "standard error", reason }
+  }
 }
 
 // Prints the message on standard error, with any control characters escaped, and returns the code.
