@@ -122,3 +122,57 @@ test "a transmitter is a triangle and a receiver a dot, numbered and joined by t
     """
   expect sketch(image) == expected
 }
+
+// Returns true if the shape is whole with its top left corner here, and has nothing else white
+// within `margin` pixels of it.
+fn shows_at(image: Image, shape: [Text], left: Int, top: Int, margin: Int) -> Bool {
+  for y in max(top - margin, 0)..min(top + shape.size + margin, image.grid.height) {
+    for x in max(left - margin, 0)..min(left + shape[0].size + margin, image.grid.width) {
+      is_drawn = shape.get(y - top)?.get(x - left) == '#'
+      if (image.pixel(Cell { x, y }) == paper) != is_drawn { return false }
+    }
+  }
+
+  true
+}
+
+fn shows_mark(image: Image, site: Site) -> Bool {
+  shape = if site.role == :transmitter { tower } else { dot }
+  Cell { x, y } = site.antenna.cell
+  shows_at(image, shape, x - shape[0].size / 2, y - shape.size / 2, 0)
+}
+
+// Returns the center of each place where the whole number can be read, apart from any other digit.
+fn find_number(image: Image, number: Int) -> List<(Int, Int)> {
+  shape = number_shape(number)
+  var found = List<(Int, Int)>()
+  for top in 0..image.grid.height - shape.size + 1 {
+    for left in 0..image.grid.width - shape[0].size + 1 {
+      if shows_at(image, shape, left, top, 2) {
+        found.push((left + shape[0].size / 2, top + shape.size / 2))
+      }
+    }
+  }
+
+  found
+}
+
+fn marked(grid: Grid, sites: [Site], hops: [Hop] = []) -> Image {
+  var image = Image(grid, _ => shading.black)
+  draw(edit image, sites, hops)
+  image
+}
+
+const roomy = Grid { width: 80, height: 70 }
+
+test "a site's number doesn't hide its neighbor" {
+  sites = [station(42, 30), station(30, 30)]
+  image = marked(roomy, sites)
+  expect sites.all(site => shows_mark(image, site))
+  expect find_number(image, each(1, 2)).size == 1
+}
+
+test "two antennas on one mast each have their number" {
+  image = marked(roomy, [Site { ..station(30, 30), role: :transmitter }, station(30, 30)])
+  expect find_number(image, each(1, 2)).size == 1
+}
