@@ -1,6 +1,7 @@
 import shading
 import ./grid { Grid }
 import ./link { Antenna, Class, Point }
+import ./site { Role }
 
 const blank = Pixel { red: 0, green: 0, blue: 0 }
 
@@ -175,4 +176,82 @@ test "a site's number doesn't hide its neighbor" {
 test "two antennas on one mast each have their number" {
   image = marked(roomy, [Site { ..station(30, 30), role: :transmitter }, station(30, 30)])
   expect find_number(image, each(1, 2)).size == 1
+}
+
+type MapSide = Int where 1 <= it <= 60
+data Pin { x: u8, y: u8, role: Role }
+type Pins = List<Pin> where it.size <= 12
+
+fn Pin.site(self, grid: Grid) -> Site {
+  Site { ..station(Int(@x) % grid.width, Int(@y) % grid.height), role: @role }
+}
+
+// Returns how far apart two cells are, across or down, whichever is more.
+fn cells_apart(a: Cell, b: Cell) -> Int { Profile { from: a, to: b }.steps() }
+
+test "nothing hides a site's mark, unless another site's touches it" (
+  width: MapSide,
+  height: MapSide,
+  pins: Pins,
+) {
+  grid = Grid { width, height }
+  sites = pins.map(pin => pin.site(grid))
+  image = marked(grid, sites)
+  for one in sites {
+    if sites.count(other => cells_apart(one.antenna.cell, other.antenna.cell) < 10) == 1 {
+      expect shows_mark(image, one)
+    }
+  }
+}
+
+test "all that's drawn beside the marks is whole numbers, each by its own site" (
+  width: MapSide,
+  height: MapSide,
+  pins: Pins,
+) {
+  grid = Grid { width, height }
+  sites = pins.map(pin => pin.site(grid))
+  image = marked(grid, sites)
+  var in_numbers = 0
+  for index, one in sites {
+    found = find_number(image, index + 1)
+    expect found.size <= 1
+    for (x, y) in found {
+      expect cells_apart(Cell { x, y }, one.antenna.cell) <= 15
+      in_numbers += number_shape(index + 1).sum(row => row.count("#"))
+    }
+  }
+
+  beside_marks = List
+    .filled_by(grid.cell_count(), index => grid.cell_at(index))
+    .filter(cell => sites.all(one => cells_apart(cell, one.antenna.cell) > 4))
+  expect beside_marks.count(cell => image.pixel(cell) == paper) == in_numbers
+}
+
+type Shift = Int where -20 <= it <= 20
+
+test "two sites each have a number, which is no nearer to the other" (east: Shift, south: Shift) {
+  sites = [Site { ..station(40, 35), role: :transmitter }, station(40 + east, 35 + south)]
+  image = marked(roomy, sites)
+  for index in 0..2 {
+    found = find_number(image, index + 1)
+    expect found.size == 1
+    (x, y) = found[0]
+    distances = sites.map(one => F64(one.antenna.cell.x - x).hypot(F64(one.antenna.cell.y - y)))
+    expect distances[index] <= distances[1 - index]
+  }
+}
+
+test "a number doesn't hide a worst point near its site" (east: Shift, south: Shift) {
+  (home, far) = (station(40, 35), station(79, 69))
+  cell = Cell { x: 40 + east, y: 35 + south }
+  worst = Point { cell, distance: 1.0, gap: 1.0, zone_radius: 1.0, clearance: 1.0 }
+  hop = Hop { from: home, to: far, length: 1.0, class: :partial, worst }
+  (bare, numbered) = (marked(roomy, [], [hop]), marked(roomy, [home], [hop]))
+  for y in cell.y - 3..=cell.y + 3 {
+    for x in cell.x - 3..=cell.x + 3 {
+      at = Cell { x, y }
+      if cells_apart(at, home.antenna.cell) > 3 { expect numbered.pixel(at) == bare.pixel(at) }
+    }
+  }
 }
