@@ -23,6 +23,7 @@
 - If points tie for the worst, the one nearest the first site is named.
 - The table rounds a clearance down, to a tenth of a percent.
 - Transmitters are listed before receivers. Each name has to be different, and can't be empty or have a comma.
+- A site's number goes to its right, or else left, below, above or at a corner. It's always whole, and never covers a site's mark or another number, so it's left off if there's no such place. Where there's a choice, it's nearer to its own site than to any other, and covers no cross.
 - With no transmitter, every cell is blocked, and links between receivers are still listed.
 - The terrain is laid out in meters from the top left, so a larger map extends the same hills, and smaller cells show them in more detail.
 - The spec gives no limits. To keep the arithmetic finite, a side is at most 1,000,000 cells, a cell size or ridge spacing is from 0.1 to 1,000,000 m, a height is from 0 to 100,000 m, and a frequency is from 3 kHz to 3 THz.

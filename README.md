@@ -33,7 +33,7 @@ The whole path is tested, and a link's clearance is the least anywhere on it, to
 | partially obstructed | above 0, but less than that | amber | red dashes, with a cross at the worst point |
 | blocked | 0 or less | gray | not drawn |
 
-The map has a pixel for each cell, and shows the best class from any transmitter for an antenna of `--receiver-height`. Transmitters are triangles and receivers are dots, numbered as in the table. A site's mark covers the cross of a worst point in its cell. `--no-marks` leaves the sites and links off.
+The map has a pixel for each cell, and shows the best class from any transmitter for an antenna of `--receiver-height`. Transmitters are triangles and receivers are dots, numbered as in the table wherever there's room for the number. A site's mark covers the cross of a worst point in its cell. `--no-marks` leaves the sites and links off.
 
 To look for a site, draw the terrain alone. The first line of output names the highest cell. `--help` lists all the terrain settings.
 

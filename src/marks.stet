@@ -1,5 +1,5 @@
 // Draws the links and the numbered sites over the map.
-import ./grid { Cell }
+import ./grid { Cell, Grid }
 import ./image { Image, Pixel }
 import ./profile { Profile }
 import ./site { Site }
@@ -11,6 +11,11 @@ const warning = Pixel { red: 214, green: 24, blue: 40 }
 
 // In pixels.
 const dash_length = 6
+const number_distance = 9  // From a site's cell to the near edge of its number.
+const number_spacing = 3   // Around a number. With less, two numbers would read as one.
+
+// The sides of its site where a number may go, best first, as steps to the east and the south.
+const number_sides = [(1, 0), (-1, 0), (0, 1), (0, -1), (1, 1), (1, -1), (-1, 1), (-1, -1)]
 
 // A shape is a list of rows, with # for each pixel that's drawn.
 const tower: List<Text> = [
@@ -44,6 +49,34 @@ const digits: List<Text> = [
   ".###...###..#####.####.....#...###...###...#.....###...##...",
 ]
 
+// The rectangle that a shape is drawn in, without its outline.
+data Area { left: Int, top: Int, width: Int, height: Int }
+
+fn Area.around(shape: [Text], x: Int, y: Int) -> Area {
+  (width, height) = (shape[0].size, shape.size)
+  Area { left: x - width / 2, top: y - height / 2, width, height }
+}
+
+// Returns true if a number here would be too close to any of the others.
+fn Area.crowds(self, others: [Area]) -> Bool {
+  others.any(other => {
+    across = max(other.left - (@left + @width), @left - (other.left + other.width))
+    down = max(other.top - (@top + @height), @top - (other.top + other.height))
+    max(across, down) < number_spacing
+  })
+}
+
+// Returns true if a number here is as near to a site in another cell as it is to its own.
+fn Area.is_ambiguous(self, home: Cell, sites: [Site]) -> Bool {
+  sites.any(other => {
+    other.antenna.cell != home and @squared_distance(other.antenna.cell) <= @squared_distance(home)
+  })
+}
+
+fn Area.squared_distance(self, cell: Cell) -> Int {
+  (@left + @width / 2 - cell.x).pow(2) + (@top + @height / 2 - cell.y).pow(2)
+}
+
 // Blocked links aren't drawn. They're most of the pairs in hill country, and would bury the others.
 pub fn draw(edit image: Image, sites: [Site], hops: [Hop]) {
   for hop in hops {
@@ -60,20 +93,38 @@ pub fn draw(edit image: Image, sites: [Site], hops: [Hop]) {
     }
   }
 
+  var crosses = List<Area>()
   for hop in hops {
     if hop.class == :partial and hop.worst is some(worst) {
-      stamp(edit image, cross, worst.cell.x, worst.cell.y, warning, paper)
+      area = Area.around(cross, worst.cell.x, worst.cell.y)
+      stamp(edit image, cross, area, warning, paper)
+      crosses.push(area)
     }
   }
 
-  for index, site in sites {
+  var taken = List<Area>()
+  for site in sites {
     shape = match site.role {
       :transmitter => tower
       :receiver => dot
     }
 
-    stamp(edit image, shape, site.antenna.cell.x, site.antenna.cell.y, paper, ink)
-    draw_number(edit image, index + 1, site.antenna.cell)
+    area = Area.around(shape, site.antenna.cell.x, site.antenna.cell.y)
+    stamp(edit image, shape, area, paper, ink)
+    taken.push(area)
+  }
+
+  for index, site in sites {
+    shape = number_shape(index + 1)
+    home = site.antenna.cell
+    free = number_places(shape, home, image.grid).filter(place => not place.crowds(taken))
+    best = free.min_by(place => (place.is_ambiguous(home, sites), place.crowds(crosses)))
+
+    // With no free place, the number is left off, since it would hide a site or another number.
+    if best is some(area) {
+      stamp(edit image, shape, area, paper, ink)
+      taken.push(area)
+    }
   }
 }
 
@@ -85,20 +136,18 @@ fn draw_line(edit image: Image, hop: Hop, spread: Int, color_at: fn(Int) -> Pixe
   }
 }
 
-// The number goes to the right of its site, or to the left if there's no room.
-fn draw_number(edit image: Image, number: Int, site: Cell) {
-  shape = number_shape(number)
-  half_width = shape[0].size / 2
-  offset = half_width + 9
-  x = if site.x + offset + half_width < image.grid.width {
-    site.x + offset
-  } else {
-    site.x - offset
-  }
-
-  half_height = shape.size / 2
-  y = max(min(site.y, image.grid.height - 1 - half_height), half_height)
-  stamp(edit image, shape, x, y, paper, ink)
+// Returns the places around a site for its number, best first, each moved to lie wholly on the map.
+fn number_places(shape: [Text], site: Cell, grid: Grid) -> List<Area> {
+  Area { left, top, width, height } = Area.around(shape, site.x, site.y)
+  if width > grid.width or height > grid.height { return [] }
+  number_sides.map(((east, south)) => {
+    Area {
+      left: (left + east * (width / 2 + number_distance)).clamp(0, grid.width - width),
+      top: (top + south * (height / 2 + number_distance)).clamp(0, grid.height - height),
+      width,
+      height,
+    }
+  })
 }
 
 fn number_shape(number: Int) -> List<Text> {
@@ -113,13 +162,13 @@ fn number_shape(number: Int) -> List<Text> {
   })
 }
 
-// Draws a shape that's centered on x and y. Its outline makes it show on any background.
-fn stamp(edit image: Image, shape: [Text], x: Int, y: Int, fill: Pixel, outline: Pixel) {
+// A shape's outline makes it show on any background.
+fn stamp(edit image: Image, shape: [Text], area: Area, fill: Pixel, outline: Pixel) {
   for (color, spread) in [(outline, 1), (fill, 0)] {
     for row, line in shape {
       for column, symbol in line.bytes {
         if symbol != '#' { continue }
-        draw_square(edit image, x + column - line.size / 2, y + row - shape.size / 2, spread, color)
+        draw_square(edit image, area.left + column, area.top + row, spread, color)
       }
     }
   }

@@ -149,7 +149,7 @@ fn find_number(image: Image, number: Int) -> List<(Int, Int)> {
   var found = List<(Int, Int)>()
   for top in 0..image.grid.height - shape.size + 1 {
     for left in 0..image.grid.width - shape[0].size + 1 {
-      if shows_at(image, shape, left, top, 2) {
+      if shows_at(image, shape, left, top, 3) {
         found.push((left + shape[0].size / 2, top + shape.size / 2))
       }
     }
@@ -176,6 +176,11 @@ test "a site's number doesn't hide its neighbor" {
 test "two antennas on one mast each have their number" {
   image = marked(roomy, [Site { ..station(30, 30), role: :transmitter }, station(30, 30)])
   expect find_number(image, each(1, 2)).size == 1
+}
+
+test "no number is left off for sites that are 24 cells apart" {
+  sites = List.filled_by(12, index => station(4 + index % 4 * 24, 4 + index / 4 * 24))
+  expect find_number(marked(Grid { width: 100, height: 60 }, sites), each(1..=12)).size == 1
 }
 
 type MapSide = Int where 1 <= it <= 60
@@ -228,9 +233,12 @@ test "all that's drawn beside the marks is whole numbers, each by its own site" 
   expect beside_marks.count(cell => image.pixel(cell) == paper) == in_numbers
 }
 
-type Shift = Int where -20 <= it <= 20
+type Shift = Int where -25 <= it <= 25
 
-test "two sites each have a number, which is no nearer to the other" (east: Shift, south: Shift) {
+test "two sites each have a number, which is nearer to it than to the other" (
+  east: Shift,
+  south: Shift,
+) {
   sites = [Site { ..station(40, 35), role: :transmitter }, station(40 + east, 35 + south)]
   image = marked(roomy, sites)
   for index in 0..2 {
@@ -238,7 +246,7 @@ test "two sites each have a number, which is no nearer to the other" (east: Shif
     expect found.size == 1
     (x, y) = found[0]
     distances = sites.map(one => F64(one.antenna.cell.x - x).hypot(F64(one.antenna.cell.y - y)))
-    expect distances[index] <= distances[1 - index]
+    expect distances[index] < distances[1 - index] or (east == 0 and south == 0)
   }
 }
 
