@@ -41,7 +41,7 @@ To look for a site, draw the terrain alone. The first line of output names the h
 
 To pipe the map to another program, use `-o /dev/stdout`. Whenever the map goes where standard output does, the report is printed on standard error instead.
 
-It exits with 2 for a bad option or site, with 1 if it can't write, and with 102 if the map is too large for memory. On four cores, one transmitter takes under a second at 640 x 480, about 3 seconds at 2,000 x 2,000, and about 10 seconds and 240 MB at 4,000 x 4,000.
+It exits with 2 for a bad option or site, with 1 if it can't write, and with 102 if the map is too large for memory. On four cores and the default hills, one transmitter takes under a second at 640 x 480, about 5 seconds at 2,000 x 2,000, and about 15 seconds and 240 MB at 4,000 x 4,000. Open ground is slower, since a path that isn't blocked is traced to its end: with nothing blocked, 2,000 x 2,000 takes about 30 seconds.
 
 The model is geometry alone, over an earth of 4/3 its real radius. It has no trees, buildings or signal strength.
 
@@ -70,6 +70,7 @@ Working out a link's class and worst point always ends, never panics, and gives 
 - The clearance itself: the ground's height under the line, the earth's bulge and the zone's radius. They're compared with handbook values and with a plain version.
 - That a link has the same class and clearance from either end.
 - The worst point's distance, gap, zone and cell.
+- That the sites come from `-t` and `-r` as given, and that the coverage and links that are proved above are the ones that get drawn and printed.
 - The terrain, reading the options and each site's text, the printed table, the map's colors, what the marks look like and where they go, the PPM header's text, and that the encoded bytes are what's saved or piped, with none of the report.
 - The two examples above, which test/readme.sh runs as they're written here.
 
