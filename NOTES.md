@@ -1,7 +1,12 @@
 # Notes
 
 ## Open questions
-- How is the worst point's "nearest cell" measured on a slanting path? It's read as along the path, to where the line passes each of the profile's cells. That's the cell that holds the point whenever the profile has that cell. Otherwise the next cell's center can be slightly nearer on the map.
+- How is the worst point's "nearest cell" measured on a slanting path? It's read as along the path, to where the line passes each of the profile's cells. That's the cell that holds the point whenever the profile has that cell. Otherwise the next cell's center can be slightly nearer on the map. In trials that was at most 1 link in 600, and about a third of a cell.
+- Should a slanting path also see the cells to each side, between the places where it passes its own? The ground runs straight between those places, as was asked, so a crest that it crosses at a slant can be missed. Blending the four cells around every point would give a worse class to up to 0.3% of unblocked links with 30 m cells, and 1.3% with 200 m cells. With `-f 915 --cell-size 100 -r a,185,18,30 -r b,194,25,10`, the link is clear at 77.4%, and would be partially obstructed at 57%.
+- Should rule 4 have README.md's exception for clearances in the billions of percent? The only miss that was found is 0.002 of a point, on a blocked path of a billion kilometers at 3 THz, where a float has no more digits.
+- Should a cross be drawn over a site's mark? It's under it, so a worst point in a site's own cell, which is usual for a handheld, shows only as the cross's tips. On top, it would hide the site.
+- Should the report add digits where rounding misleads? With one decimal place, a partially obstructed link can show 0.0%, a clear one 56.9% when it needs 56.95%, and the coverage 0.0% for a class that has a few cells.
+- Should names that only look alike be refused? Names are compared byte by byte, so an accent that's typed in two ways makes two names, and a no-break space alone is a name.
 
 ## Rules that must always hold
 1. A profile runs from the transmitter's cell to the target's cell, and each cell is next to the one before it.
