@@ -23,9 +23,9 @@ Knob    Farm     9.78 km  blocked               158,179     6.83 km   -91.8 m  2
 School  Farm    12.09 km  blocked               371,255     2.73 km  -124.7 m  26.3 m    -473.7%
 ```
 
-The worst point is the one with the least **clearance**, which is the **gap** from the ground up to the sight line, as a percentage of the **zone**'s radius there. **At** is its distance from the first site, and the **worst cell** is the profile's nearest cell to it, which may be a site's own.
+The worst point is the one with the least **clearance**, which is the **gap** from the ground up to the sight line, as a percentage of the **zone**'s radius there. **At** is its distance from the first site, and the **worst cell** is the profile's nearest cell to it along the path, which may be a site's own.
 
-The whole path is tested, and a link's clearance is the least anywhere on it, to within 0.001 of a percentage point, unless it runs to billions of percent. Only the centimeter next to each antenna is left out, since the zone has no width at an antenna. The ground runs straight from each place where the line passes a cell to the next, including the antennas' feet, and the earth's bulge is added everywhere.
+The whole path is tested, and a link's clearance is the least anywhere on it, to within 0.001 of a percentage point or a trillionth of itself, whichever is more. Only the centimeter next to each antenna is left out, since the zone has no width at an antenna. The ground runs straight from each place where the line passes a cell to the next, including the antennas' feet, and the earth's bulge is added everywhere. So **coarse cells can hide a crest** that lies between those places, above all where the path crosses it at a slant. Use the finest cells that you can.
 
 | Class | Its clearance | Its cells on the map | Its links on the map |
 |-|-|-|-|
