@@ -29,6 +29,18 @@ pub fn Terrain.new(grid: Grid, cell_size: Length, height_of: pure fn(Cell) -> Al
   Terrain { grid, cell_size, heights }
 }
 
+// Asks for the heights one at a time, row by row, by each cell's index. Memory is only taken as
+// they arrive, since a file may promise more than it has.
+pub fn Terrain.in_order<E>(
+  grid: Grid,
+  cell_size: Length,
+  height_at: fn(Size) -> Altitude fails E,
+) -> Terrain {
+  var heights = List<F64>()
+  for index in 0..grid.cell_count() { heights.push(height_at(index)) }
+  Terrain { grid, cell_size, heights }
+}
+
 pub fn Terrain.height(self, cell: Cell) -> F64 {
   claim -1_000_000.0 <= result <= 1_000_000.0
 

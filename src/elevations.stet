@@ -1,0 +1,158 @@
+// Reads the ground from an ESRI ASCII grid, which has a header and then a height for each cell.
+import decimal
+import ./grid { Grid, Side }
+import ./terrain { Altitude, Length, Terrain }
+
+const lowest_height = -1000.0
+const highest_height = 10_000.0
+
+const byte_order_mark = "\u{feff}"
+const white_space = ascii_set(" \t\n\r\u{b}\u{c}")
+const line_ends = ascii_set("\n\r")
+
+pub data Malformed { line: Int, problem: Text }
+
+pub fn parse(bytes: [u8]) -> Terrain {
+  var words = Words { bytes: bytes.strip_prefix(byte_order_mark) else bytes }
+  header = read_header(edit words)
+  grid = Grid { width: header.get(:columns).side(), height: header.get(:rows).side() }
+  cell_size = header.get(:cell_size).cell_size()
+  _ = header.get(:west)
+  _ = header.get(:south)
+
+  ground = Terrain.in_order(grid, cell_size, index => {
+    word = words.next()
+      else fail words.error("the file ends after {index} of its {size_text(grid)} heights")
+    parse_height(word) catch problem { fail words.error("{quoted(word)} {problem.message}") }
+  })
+
+  if words.next() is some(word) {
+    fail words.error("{quoted(word)} comes after the last of the {size_text(grid)} heights")
+  }
+
+  ground
+}
+
+fn size_text(grid: Grid) -> Text { "{grid.width} x {grid.height}" }
+
+table BadHeight | message: Str {
+  not_a_number  | "isn't a number"
+  out_of_range  | "isn't a height from -1,000 to 10,000 meters"
+}
+
+fn parse_height(word: [u8]) -> Altitude {
+  claim if succeeds { -1000.0 <= result <= 10_000.0 }
+
+  height = word.to_float() else fail BadHeight.not_a_number
+  if not (lowest_height <= height <= highest_height) { fail BadHeight.out_of_range }
+  height
+}
+
+// What a line of the header gives.
+table Field | keys: Str {
+  columns   | "ncols"
+  rows      | "nrows"
+  west      | "xllcorner or xllcenter"
+  south     | "yllcorner or yllcenter"
+  cell_size | "cellsize"
+}
+
+table field_of(key: Str) -> Field? {
+  "ncols"                    => :columns
+  "nrows"                    => :rows
+  "xllcorner" or "xllcenter" => :west
+  "yllcorner" or "yllcenter" => :south
+  "cellsize"                 => :cell_size
+  else                       => none
+}
+
+// The key is in lower case.
+data Entry { key: Text, number: decimal.Unbounded, line: Int }
+
+data Header { entries: Map<Field, Entry>, last_line: Int }
+
+// The header runs up to the first word that doesn't begin with a letter.
+fn read_header(edit words: Words) -> Header {
+  var entries = Map<Field, Entry>()
+  while words.is_letter_next() {
+    line = words.next_line()
+    word = line[0]
+    key = word.utf8_lossy().lower_ascii()
+    field = field_of(key) else fail words.error("{quoted(word)} isn't a header key or a number")
+    if entries.has(field) { fail words.error("the header already has {field.keys}") }
+
+    [_, value] = line else fail words.error("expected one number after {key}")
+    number = exact_number(value) else fail words.error("{key}'s {quoted(value)} isn't a number")
+    entries[field] = Entry { key, number, line: words.line() }
+  }
+
+  Header { entries, last_line: words.line() }
+}
+
+fn exact_number(word: [u8]) -> decimal.Unbounded? { decimal.Unbounded.read(try word.utf8()) }
+
+fn Header.get(self, field: Field) -> Entry {
+  @entries.get(field)
+    else fail Malformed { line: @last_line, problem: "the header ends without {field.keys}" }
+}
+
+fn Entry.error(self, problem: Str) -> Malformed {
+  Malformed { line: @line, problem: "{@key} {problem}" }
+}
+
+fn Entry.side(self) -> Side {
+  if @number.int() is some(cells) and Side.of(cells) is some(side) { return side }
+  fail @error("has to be a whole number from 1 to 1,000,000")
+}
+
+fn Entry.cell_size(self) -> Length {
+  meters = @number.float() else fail @error("has to be from 0.1 to 1,000,000 meters")
+  if meters < 0.1 {
+    fail @error("is under 0.1 meters. Degrees must be converted to meters")
+  }
+
+  Length.of(meters) else fail @error("has to be from 0.1 to 1,000,000 meters")
+}
+
+// A file's words, in order. `end` is just past the last one that was read.
+type Words { bytes: [u8], end: Size = 0 }
+
+fn Words.next_start(self) -> Size { @bytes.skip(@end, white_space) }
+
+fn Words.is_letter_next(self) -> Bool { @bytes.get(@next_start()) is some(b) and b.is_letter() }
+
+fn Words.next(edit self) -> [u8]? {
+  start = @next_start()
+  if start == @bytes.size { return none }
+  @end = start + (@bytes[start..].find_in(white_space) else @bytes.size - start)
+  @bytes[start..@end]
+}
+
+// Returns the next word, and all that follow it on its line.
+fn Words.next_line(edit self) -> List<[u8]> {
+  var line = List<[u8]>()
+  while @next() is some(word) {
+    line.push(word)
+    if @bytes[@end..@next_start()].find_in(line_ends) is not none { break }
+  }
+
+  line
+}
+
+// Returns the line of the last word that was read. Lines are only counted when they're asked for.
+fn Words.line(self) -> Int {
+  var line = 1
+  for at, byte in @bytes[..@end] {
+    if byte == '\n' or (byte == '\r' and @bytes.get(at + 1) != '\n') { line += 1 }
+  }
+
+  line
+}
+
+fn Words.error(self, problem: Str) -> Malformed { Malformed { line: @line(), problem } }
+
+// A word from a file of the wrong kind can be any length, so only its start is shown.
+fn quoted(word: [u8]) -> Text {
+  shown = word.first_items(40)
+  "\"{shown.utf8_lossy()}{if shown.size < word.size { "..." } else { "" }}\""
+}

@@ -1,0 +1,86 @@
+const header = "ncols 3\nnrows 2\nxllcorner 1000\nyllcorner 2000\ncellsize 30\n"
+const valid = "{header}10 11 12\n13 14 15\n"
+
+fn heights_of(text: Str) -> List<F64> {
+  ground = parse(text)
+  List.filled_by(ground.grid.cell_count(), index => ground.height(ground.grid.cell_at(index)))
+}
+
+// Returns the line and the problem that a file is refused with.
+fn refusal(bytes: [u8]) -> Text {
+  _ = parse(bytes) catch e { return "{e.line}: {e.problem}" }
+  "accepted"
+}
+
+test "the header sets the size, and the heights run west to east from the north row" {
+  ground = parse(valid)
+  expect ground.grid == Grid { width: 3, height: 2 } and ground.cell_size == 30.0
+  expect ground.height(grid.Cell { x: 2, y: 0 }) == 12.0
+  expect ground.height(grid.Cell { x: 0, y: 1 }) == 13.0
+}
+
+test "a header may have any order, letter case and line ends, and a byte-order mark" {
+  text = " CellSize\t3e1 \n\nYLLCENTER -2.5\nNRows 2.0\nxllcorner +1e3\nNCOLS 0.3E1\n1 2 3 4 5 6"
+  file = each("", byte_order_mark) + text.replace("\n", each("\n", "\r\n", "\r"))
+  expect heights_of(file) == [1.0, 2.0, 3.0, 4.0, 5.0, 6.0]
+  expect parse(file).grid == Grid { width: 3, height: 2 } and parse(file).cell_size == 30.0
+}
+
+test "heights may have signs and exponents, and any white space between them" {
+  words = ["-1000", "1e4", "+.5", "2.", "-2.5E-1", "007"]
+  space = each(" ", "\t", "\n", "\r\n", "\u{b}", "\u{c}", " \n\n ")
+  expect heights_of(header + words.join(space) + space) == [-1000.0, 10_000.0, 0.5, 2.0, -0.25, 7.0]
+}
+
+test "each mistake is refused with its line" {
+  (right, wrong, expected) = each(
+    ("ncols 3\n", "", "4: the header ends without ncols"),
+    ("nrows 2\n", "", "4: the header ends without nrows"),
+    ("xllcorner 1000\n", "", "4: the header ends without xllcorner or xllcenter"),
+    ("yllcorner 2000\n", "", "4: the header ends without yllcorner or yllcenter"),
+    ("cellsize 30\n", "", "4: the header ends without cellsize"),
+    ("cellsize", "dx", `5: "dx" isn't a header key or a number`),
+    ("nrows", "NCOLS", "2: the header already has ncols"),
+    ("yllcorner", "xllcenter", "4: the header already has xllcorner or xllcenter"),
+    ("nrows 2", "nrows\n2", "2: expected one number after nrows"),
+    ("30\n", "30 ", "5: expected one number after cellsize"),
+    ("1000", "1,000", `3: xllcorner's "1,000" isn't a number`),
+    ("ncols 3", "ncols 0", "1: ncols has to be a whole number from 1 to 1,000,000"),
+    ("ncols 3", "ncols 3.5", "1: ncols has to be a whole number from 1 to 1,000,000"),
+    ("nrows 2", "nrows 1000001", "2: nrows has to be a whole number from 1 to 1,000,000"),
+    ("nrows 2", "nrows 1e999999999999", "2: nrows has to be a whole number from 1 to 1,000,000"),
+    ("30", "0.099", "5: cellsize is under 0.1 meters. Degrees must be converted to meters"),
+    ("30", "1000001", "5: cellsize has to be from 0.1 to 1,000,000 meters"),
+    ("30", "1e999999999999", "5: cellsize has to be from 0.1 to 1,000,000 meters"),
+    ("13", "nan", `7: "nan" isn't a number`),
+    ("11", "1,5", `6: "1,5" isn't a number`),
+    ("14", "-1000.1", `7: "-1000.1" isn't a height from -1,000 to 10,000 meters`),
+    ("14", "10000.1", `7: "10000.1" isn't a height from -1,000 to 10,000 meters`),
+    (" 15", "\n\n", "7: the file ends after 5 of its 3 x 2 heights"),
+    ("15\n", "15\n\n16", `9: "16" comes after the last of the 3 x 2 heights`),
+  )
+  expect refusal(valid.replace(right, wrong).replace("\n", each("\n", "\r\n", "\r"))) == expected
+}
+
+test "an empty file is refused" { expect refusal("") == "1: the header ends without ncols" }
+
+test "the smallest and the largest cells are accepted" {
+  expect refusal(valid.replace("30", each("0.1", "1e6"))) == "accepted"
+}
+
+test "a header that promises a trillion heights takes no memory for them" {
+  expect refusal(valid.replace("ncols 3\nnrows 2", "ncols 1000000\nnrows 1000000"))
+    == "7: the file ends after 6 of its 1000000 x 1000000 heights"
+}
+
+test "only the start of a long word is shown" {
+  expect refusal("x".repeat(5000)) == "1: \"{"x".repeat(40)}...\" isn't a header key or a number"
+}
+
+test "a damaged file is read, or refused at one of its lines" (at: u8, cut: u8, junk: List<u8>) {
+  start = Int(at) % valid.size
+  bytes = concat([valid[..start], junk, valid[min(start + Int(cut) % 4, valid.size)..]])
+  _ = parse(bytes) catch e {
+    expect 1 <= e.line <= 1 + bytes.count(byte => line_ends.has(byte))
+  }
+}
