@@ -5,6 +5,7 @@ import system
 import unix { Stderr }
 import ./backdrop
 import ./coverage { Coverage }
+import ./elevations
 import ./grid { Grid, Side }
 import ./image
 import ./link { Megahertz, Radio }
@@ -12,9 +13,10 @@ import ./marks
 import ./report
 import ./site
 import ./survey { Hop, Survey }
-import ./terrain { Height, Landscape, Length, Percent }
+import ./terrain { Height, Landscape, Length, Percent, Terrain }
 
-// Maps where transmitters reach over generated hills, and lists the links between the sites.
+// Maps where transmitters reach over real or generated hills, and lists the links between the
+// sites.
 data Options {
   out: cli.File,  // where to write the map, as a PPM file
   transmitters: List<Text>,  // a transmitter: X and Y in cells from the top left, HEIGHT in meters
@@ -22,14 +24,15 @@ data Options {
   frequency: Megahertz,  // the frequency
   clearance: Percent = 60.0,  // how much of the first Fresnel zone a clear link needs
   receiver_height: Height = 10.0,  // the antenna height that the map is drawn for
-  width: Side = 640,  // the map's size from west to east
-  height: Side = 480,  // the map's size from north to south
-  cell_size: Length = 30.0,  // the side of a cell
-  seed: u64 = 1,  // chooses the terrain
-  relief: Height = 500.0,  // the most that the ground can rise
-  ridge_spacing: Length = 8000.0,  // about how far apart the ridges are
-  ridges: Percent = 70.0,  // from 0 for round hills to 100 for sharp ridges
-  roughness: Percent = 50.0,  // from 0 for smooth ground to 100 for crags
+  elevations: cli.File?,  // an ESRI ASCII grid of real heights, in place of the next eight options
+  width: Side?,  // the map's size from west to east (640 by default)
+  height: Side?,  // the map's size from north to south (480 by default)
+  cell_size: Length?,  // the side of a cell (30 by default)
+  seed: u64?,  // chooses the terrain (1 by default)
+  relief: Height?,  // the most that the ground can rise (500 by default)
+  ridge_spacing: Length?,  // about how far apart the ridges are (8000 by default)
+  ridges: Percent?,  // from 0 for round hills to 100 for sharp ridges (70 by default)
+  roughness: Percent?,  // from 0 for smooth ground to 100 for crags (50 by default)
   no_marks: Bool,  // leave the sites and links off the map
 }
 
@@ -40,6 +43,7 @@ Options is cli.Cli {
   frequency as "-f --frequency MHZ",
   clearance as "--clearance PERCENT",
   receiver_height as "--receiver-height METERS",
+  elevations as "--elevations FILE",
   width as "--width CELLS",
   height as "--height CELLS",
   cell_size as "--cell-size METERS",
@@ -49,36 +53,89 @@ Options is cli.Cli {
   roughness as "--roughness PERCENT"
 }
 
+// Why a run can't use its elevation file.
+data Unreadable { cause: io.Error }
+data Refusal { message: Text }
+
+// The hills' defaults aren't in Options, which has to show whether each setting was given.
+fn Options.grid(self) -> Grid { Grid { width: @width else 640, height: @height else 480 } }
+
+fn Options.hills(self) -> Terrain {
+  landscape = Landscape {
+    seed: @seed else 1,
+    relief: @relief else 500.0,
+    ridge_spacing: @ridge_spacing else 8000.0,
+    ridges: @ridges else 70.0,
+    roughness: @roughness else 50.0,
+  }
+
+  terrain.generate(landscape, @grid(), @cell_size else 30.0)
+}
+
+// Returns the first option that was given and is only for generated hills.
+fn Options.hill_option(self) -> Str? {
+  if @width is not none { return "--width" }
+  if @height is not none { return "--height" }
+  if @cell_size is not none { return "--cell-size" }
+  if @seed is not none { return "--seed" }
+  if @relief is not none { return "--relief" }
+  if @ridge_spacing is not none { return "--ridge-spacing" }
+  if @ridges is not none { return "--ridges" }
+  if @roughness is not none { return "--roughness" }
+  none
+}
+
+fn read_elevations(file: cli.File, out: cli.File) -> Terrain {
+  bytes = io.read(file.path()) catch cause { fail Unreadable { cause } }
+  if io.is_same_file(out.path(), file.path()) {
+    fail Refusal { message: "the map would overwrite the elevation file \"{file.text()}\"" }
+  }
+
+  // A terminal can be both read and written, but a file would have the report added to it.
+  if is_standard_output(file.path()) and io.stat(file.path())?.kind == :file {
+    fail Refusal { message: "the report would go into the elevation file \"{file.text()}\"" }
+  }
+
+  elevations.parse(bytes) catch e {
+    fail Refusal { message: "\"{file.text()}\", line {e.line}: {e.problem}" }
+  }
+}
+
 fn Options.survey(self) -> Survey {
   claim if succeeds {
-    result.terrain.grid == Grid { width: @width, height: @height }
-      and result.terrain.cell_size == @cell_size
-      and result.radio == Radio { frequency: @frequency, required: @clearance }
+    result.radio == Radio { frequency: @frequency, required: @clearance }
       and result.receiver_height == @receiver_height
   }
 
-  map = Grid { width: @width, height: @height }
-  sites = site.parse_all(@transmitters, @receivers, map)
-  landscape = Landscape {
-    seed: @seed,
-    relief: @relief,
-    ridge_spacing: @ridge_spacing,
-    ridges: @ridges,
-    roughness: @roughness,
+  claim if succeeds and @elevations is none {
+    result.terrain.grid == Grid { width: @width else 640, height: @height else 480 }
+      and result.terrain.cell_size == (@cell_size else 30.0)
   }
 
-  Survey {
-    terrain: terrain.generate(landscape, map, @cell_size),
-    radio: Radio { frequency: @frequency, required: @clearance },
-    sites,
-    receiver_height: @receiver_height,
+  radio = Radio { frequency: @frequency, required: @clearance }
+  if @elevations is some(file) {
+    if @hill_option() is some(option) {
+      fail Refusal { message: "{option} is for generated hills, and can't go with --elevations" }
+    }
+
+    ground = read_elevations(file, @out)
+    sites = site.parse_all(@transmitters, @receivers, ground.grid)
+    return Survey { terrain: ground, radio, sites, receiver_height: @receiver_height }
   }
+
+  // The sites are read first, so that a bad one is refused before the hills are made.
+  sites = site.parse_all(@transmitters, @receivers, @grid())
+  Survey { terrain: @hills(), radio, sites, receiver_height: @receiver_height }
 }
 
 fn run(options: Options) {
   // The picture that's encoded has the size that was asked for.
   claim before image.Image.to_ppm(picture) {
-    picture.grid == Grid { width: options.width, height: options.height }
+    if options.elevations is none {
+      picture.grid == Grid { width: options.width else 640, height: options.height else 480 }
+    } else {
+      any elevations.parse(_) returned ground { picture.grid == ground.grid }
+    }
   }
 
   // It has its marks, unless they were turned off.
@@ -133,6 +190,8 @@ fn main() -> u8 {
   run(options) catch failure {
     return match failure {
       site.InvalidSite(e) => report_error(2, "--{e.role.name} \"{e.text}\": {e.problem.message}")
+      Refusal(e) => report_error(2, e.message)
+      Unreadable(e) => report_error(1, "can't read {e.cause}")
       io.Error(e) => report_error(1, "can't write {e}")
     }
   }

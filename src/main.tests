@@ -1,5 +1,5 @@
 // These tests run the real main on a simulated machine.
-import server/scenarios { CommandResult, read_file_bytes, run_command }
+import server/scenarios { CommandResult, read_file, read_file_bytes, run_command, write_file }
 
 fn with_tool(scene: fn()) { scenarios.run(main, autostart: false, scene) }
 
@@ -340,4 +340,125 @@ test "the map and the table find a handheld's worst point on hills" with scenari
     """
   options = "-f 146 --width 16 --height 12 --cell-size 200 --seed 3 --receiver-height 1.5"
   expect_report(options, "-t Knob,8,6,33 -r Walker,12,3,1.5 -r Farm,1,10,10", expected)
+}
+
+test "the hills' defaults are the ones that --help gives" with scenarios {
+  // Each side is tried with the other one short, to keep the map small.
+  (short_side, option, value) = each(
+    ("--height 2", "--width", 640),
+    ("--width 2", "--height", 480),
+    ("--height 2", "--cell-size", 30),
+    ("--height 2", "--seed", 1),
+    ("--height 2", "--relief", 500),
+    ("--height 2", "--ridge-spacing", 8000),
+    ("--height 2", "--ridges", 70),
+    ("--height 2", "--roughness", 50),
+  )
+  base = "-o map.ppm -f 915 -r a,1,1,5 {short_side}"
+  with_tool(() => {
+    expect run_command("{base} {option} {value}") == run_command(base)
+    expect run_command("--help").stdout
+      .lines()
+      .any(line => line.starts_with("  {option} ") and line.contains("({value} by default)"))
+  })
+}
+
+const on_file = "-o map.ppm --elevations hills.asc"
+const small_header = "ncols 3\nnrows 2\nxllcorner 1000\nyllcorner 2000\ncellsize 30\n"
+const small_file = "{small_header}10 11 12\n13 14 15\n"
+
+fn expect_file_report(file: Str, options: Str, expected: Text) {
+  with_tool(() => {
+    write_file("hills.asc", file)
+    expect run_command("{on_file} {options}") == CommandResult { stdout: expected }
+    expect read_file("hills.asc") == file
+  })
+}
+
+fn expect_refusal(file: Str, options: Str, message: Str) {
+  with_tool(() => {
+    write_file("hills.asc", file)
+    expect run_command("{on_file} -f 915 {options}")
+      == CommandResult { exit_code: 2, stderr: "ridge-radio: {message}\n" }
+    expect read_file_bytes("map.ppm") is none and read_file("hills.asc") == file
+  })
+}
+
+test "an elevation file sets the map's size, its cells and its ground" with scenarios {
+  file = "NCOLS 6\r\nNROWS 3\r\nCellSize    250.000000\r\nXLLCORNER 500000\r\nYLLCORNER 4100000\r\n"
+    + " 61.5 40 22 41.3\r\n 12 8 55 38 20\t18 4 -2.5\r\n48 30 1.2e1 2 -4 -6.2\r\n"
+  expected = """
+    Terrain: 6 x 3 cells of 250 m, highest at 0,0 (61.5 m)
+    Coverage at 10 m above the ground: 88.9% clear, 5.6% partially obstructed, 5.6% blocked
+
+    #  Site  Role         Cell  Ground  Antenna
+    1  Knob  transmitter  0,0   61.5 m   20.5 m
+    2  Farm  receiver     5,0    8.0 m   11.0 m
+    3  Dike  receiver     5,2   -6.2 m    5.5 m
+
+    Links at 915 MHz, which need 60% of the first Fresnel zone:
+    From  To     Length  Class                 Worst cell       At     Gap    Zone  Clearance
+    Knob  Farm  1.25 km  partially obstructed  3,0         0.75 km   2.9 m   9.9 m      29.0%
+    Knob  Dike  1.35 km  clear                 3,1         0.81 km  17.6 m  10.3 m     170.6%
+    Farm  Dike  0.50 km  clear                 5,2         0.38 km   8.4 m   5.4 m     154.5%
+
+    """
+  expect_file_report(file, "-f 915 -t Knob,0,0,20.5 -r Farm,5,0,11 -r Dike,5,2,5.5", expected)
+}
+
+test "a setting of the hills is refused with a file, even at its default" with scenarios {
+  (option, value) = each(
+    ("--width", 640),
+    ("--height", 480),
+    ("--cell-size", 30),
+    ("--seed", 1),
+    ("--relief", 500),
+    ("--ridge-spacing", 8000),
+    ("--ridges", 70),
+    ("--roughness", 50),
+  )
+  message = "{option} is for generated hills, and can't go with --elevations"
+  expect_refusal(small_file, "{option} {value} -t Knob,0,0,20", message)
+}
+
+test "a malformed file is named, with the line and what's wrong" with scenarios {
+  message = `"hills.asc", line 7: "-9999" isn't a height from -1,000 to 10,000 meters`
+  expect_refusal("{small_header}10 11 12\n13 -9999 15\n", "-t Knob,0,0,20", message)
+}
+
+test "a map that would overwrite the elevation file is refused" with scenarios {
+  message = `the map would overwrite the elevation file "hills.asc"`
+  expect_refusal(small_file, "-o {each("hills.asc", "./hills.asc")} -t Knob,0,0,20", message)
+}
+
+test "an elevation file that can't be read is an error" with scenarios {
+  stderr = "ridge-radio: can't read \"hills.asc\": no such file or folder\n"
+  with_tool(() => {
+    expect run_command("{on_file} -f 915") == CommandResult { exit_code: 1, stderr }
+    expect read_file_bytes("map.ppm") is none
+  })
+}
+
+test "generated heights give the same report and map from a file" (seed: u64, width: SmallSide)
+    with scenarios {
+  map = Grid { width, height: 7 }
+  landscape = Landscape {
+    seed,
+    relief: 500.0,
+    ridge_spacing: 8000.0,
+    ridges: 70.0,
+    roughness: 50.0,
+  }
+
+  ground = terrain.generate(landscape, map, 200.0)
+  heights = List.filled_by(map.cell_count(), index => "{ground.height(map.cell_at(index))}")
+  file = "ncols {width}\nnrows 7\nxllcorner 0\nyllcorner 0\ncellsize 200\n{heights.join(" ")}"
+  hills = "-o hills.ppm --seed {seed} --width {width} --height 7 --cell-size 200"
+  survey = "-f 146 --no-marks -t a,0,0,30 -r b,{width - 1},6,5 -r c,{width / 2},3,20"
+  with_tool(() => {
+    write_file("hills.asc", file)
+    from_file = run_command("{on_file} {survey}")
+    expect from_file.exit_code == 0 and from_file == run_command("{hills} {survey}")
+    expect read_file_bytes("map.ppm") == read_file_bytes("hills.ppm")
+  })
 }
