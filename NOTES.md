@@ -39,3 +39,4 @@
 - A setting of the generated hills is refused with a file even if it's given its default value.
 - A site's coordinates end in a capital E and N, in that order. Borders are found from the decimals as they're written, with no rounding, except that a number too near 0 for a float is 0. The map's west and south edges are on it, and its east and north edges aren't.
 - The highest cell is never a hole. Beside a hole, a cell is shaded as at the map's edge, and a hole is shaded as level ground.
+- The map's ground gets paler from sea level up, or from its lowest cell if that's below the sea.

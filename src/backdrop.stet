@@ -22,9 +22,11 @@ const ambient_light: F32 = 0.2
 const slope_exaggeration = 3.0
 
 pub fn draw(terrain: Terrain, coverage: Coverage) -> Image {
-  top = terrain.height(terrain.summit())
+  // The ground gets paler from sea level up, or from its lowest cell if that's below the sea.
+  base = min(terrain.lowest_height(), 0.0)
+  rise = terrain.height(terrain.summit()) - base
   Image(terrain.grid, cell => {
-    level = if top > 0.0 { F32(terrain.height(cell) / top) } else { F32(0.0) }
+    level = if rise > 0.0 { F32((terrain.height(cell) - base) / rise) } else { F32(0.0) }
     ground = valley_color.mix(summit_color, level * level)
     tinted(ground, coverage.class(cell)) * hillshade(terrain, cell)
   })

@@ -57,3 +57,16 @@ test "in any light, clear cells are green, partly obstructed ones amber and bloc
     expect (red > blue + 40) == (class == :partial)
   }
 }
+
+// Returns the map of a row of cells, with no transmitter.
+fn draw_row(heights: [F64]) -> List<image.Pixel> {
+  ground = Terrain(Grid { width: heights.size, height: 1 }, 200.0, cell => heights[cell.x])
+  picture = draw(ground, Coverage(ground, Radio { frequency: 146.0, required: 60.0 }, [], 10.0))
+  List.filled_by(heights.size, x => picture.pixel(Cell { x, y: 0 }))
+}
+
+test "ground that's below the sea looks as it would above it" {
+  heights = [0.0, 0.0, 50.0, 100.0, 100.0, 100.0]
+  depth = each(50.0, 99.5, 100.0, 1000.0)
+  expect draw_row(heights.map(height => height - depth)) == draw_row(heights)
+}

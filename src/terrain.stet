@@ -52,6 +52,10 @@ pub fn Terrain.summit(self) -> Cell {
   @grid.cell_at(@heights.find_max_by(height => height) else panic("a grid has at least one cell"))
 }
 
+pub fn Terrain.lowest_height(self) -> F64 {
+  @heights.min_by(height => height) else panic("a grid has at least one cell")
+}
+
 // The landscape is laid out in meters, so smaller cells show the same hills in more detail.
 pub fn generate(landscape: Landscape, grid: Grid, cell_size: Length) -> Terrain {
   Terrain(grid, cell_size, cell => {
