@@ -1,5 +1,6 @@
 // Reads the ground from an ESRI ASCII grid, which has a header and then a height for each cell.
 import decimal
+import ./frame { Frame, Meters, Origin }
 import ./grid { Grid, Side }
 import ./terrain { Altitude, Length, Terrain }
 
@@ -10,15 +11,20 @@ const byte_order_mark = "\u{feff}"
 const white_space = ascii_set(" \t\n\r\u{b}\u{c}")
 const line_ends = ascii_set("\n\r")
 
+pub data Elevations { terrain: Terrain, frame: Frame }
+
 pub data Malformed { line: Int, problem: Text }
 
-pub fn parse(bytes: [u8]) -> Terrain {
+pub fn parse(bytes: [u8]) -> Elevations {
   var words = Words { bytes: bytes.strip_prefix(byte_order_mark) else bytes }
   header = read_header(edit words)
   grid = Grid { width: header.get(:columns).side(), height: header.get(:rows).side() }
   cell_size = header.get(:cell_size).cell_size()
-  _ = header.get(:west)
-  _ = header.get(:south)
+  frame = Frame {
+    west: header.get(:west).origin(),
+    south: header.get(:south).origin(),
+    cell_size: header.get(:cell_size).meters(),
+  }
 
   ground = Terrain.in_order(grid, cell_size, index => {
     word = words.next()
@@ -30,7 +36,7 @@ pub fn parse(bytes: [u8]) -> Terrain {
     fail words.error("{quoted(word)} comes after the last of the {size_text(grid)} heights")
   }
 
-  ground
+  Elevations { terrain: ground, frame }
 }
 
 fn size_text(grid: Grid) -> Text { "{grid.width} x {grid.height}" }
@@ -66,8 +72,8 @@ table field_of(key: Str) -> Field? {
   else                       => none
 }
 
-// The key is in lower case.
-data Entry { key: Text, number: decimal.Unbounded, line: Int }
+// The key is in lower case, and the number is as it was written.
+data Entry { key: Text, number: Text, line: Int }
 
 data Header { entries: Map<Field, Entry>, last_line: Int }
 
@@ -82,14 +88,13 @@ fn read_header(edit words: Words) -> Header {
     if entries.has(field) { fail words.error("the header already has {field.keys}") }
 
     [_, value] = line else fail words.error("expected one number after {key}")
-    number = exact_number(value) else fail words.error("{key}'s {quoted(value)} isn't a number")
+    number = value.utf8_lossy()
+    if decimal.split(number) is none { fail words.error("{key}'s {quoted(value)} isn't a number") }
     entries[field] = Entry { key, number, line: words.line() }
   }
 
   Header { entries, last_line: words.line() }
 }
-
-fn exact_number(word: [u8]) -> decimal.Unbounded? { decimal.Unbounded.read(try word.utf8()) }
 
 fn Header.get(self, field: Field) -> Entry {
   @entries.get(field)
@@ -101,17 +106,24 @@ fn Entry.error(self, problem: Str) -> Malformed {
 }
 
 fn Entry.side(self) -> Side {
-  if @number.int() is some(cells) and Side.of(cells) is some(side) { return side }
+  whole = decimal.Unbounded.read(@number)?.int()
+  if whole is some(cells) and Side.of(cells) is some(side) { return side }
   fail @error("has to be a whole number from 1 to 1,000,000")
 }
 
 fn Entry.cell_size(self) -> Length {
-  meters = @number.float() else fail @error("has to be from 0.1 to 1,000,000 meters")
+  meters = @number.to_float() else fail @error("has to be from 0.1 to 1,000,000 meters")
   if meters < 0.1 {
     fail @error("is under 0.1 meters. Degrees must be converted to meters")
   }
 
   Length.of(meters) else fail @error("has to be from 0.1 to 1,000,000 meters")
+}
+
+fn Entry.meters(self) -> Meters { Meters.read(@number) else fail @error("is too large") }
+
+fn Entry.origin(self) -> Origin {
+  Origin { at: @meters(), is_center: @key.ends_with("center") }
 }
 
 // A file's words, in order. `end` is just past the last one that was read.

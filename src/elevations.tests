@@ -2,7 +2,7 @@ const header = "ncols 3\nnrows 2\nxllcorner 1000\nyllcorner 2000\ncellsize 30\n"
 const valid = "{header}10 11 12\n13 14 15\n"
 
 fn heights_of(text: Str) -> List<F64> {
-  ground = parse(text)
+  ground = parse(text).terrain
   List.filled_by(ground.grid.cell_count(), index => ground.height(ground.grid.cell_at(index)))
 }
 
@@ -13,7 +13,7 @@ fn refusal(bytes: [u8]) -> Text {
 }
 
 test "the header sets the size, and the heights run west to east from the north row" {
-  ground = parse(valid)
+  ground = parse(valid).terrain
   expect ground.grid == Grid { width: 3, height: 2 } and ground.cell_size == 30.0
   expect ground.height(grid.Cell { x: 2, y: 0 }) == 12.0
   expect ground.height(grid.Cell { x: 0, y: 1 }) == 13.0
@@ -23,7 +23,8 @@ test "a header may have any order, letter case and line ends, and a byte-order m
   text = " CellSize\t3e1 \n\nYLLCENTER -2.5\nNRows 2.0\nxllcorner +1e3\nNCOLS 0.3E1\n1 2 3 4 5 6"
   file = each("", byte_order_mark) + text.replace("\n", each("\n", "\r\n", "\r"))
   expect heights_of(file) == [1.0, 2.0, 3.0, 4.0, 5.0, 6.0]
-  expect parse(file).grid == Grid { width: 3, height: 2 } and parse(file).cell_size == 30.0
+  ground = parse(file).terrain
+  expect ground.grid == Grid { width: 3, height: 2 } and ground.cell_size == 30.0
 }
 
 test "heights may have signs and exponents, and any white space between them" {
@@ -45,6 +46,7 @@ test "each mistake is refused with its line" {
     ("nrows 2", "nrows\n2", "2: expected one number after nrows"),
     ("30\n", "30 ", "5: expected one number after cellsize"),
     ("1000", "1,000", `3: xllcorner's "1,000" isn't a number`),
+    ("2000", "2e999", "4: yllcorner is too large"),
     ("ncols 3", "ncols 0", "1: ncols has to be a whole number from 1 to 1,000,000"),
     ("ncols 3", "ncols 3.5", "1: ncols has to be a whole number from 1 to 1,000,000"),
     ("nrows 2", "nrows 1000001", "2: nrows has to be a whole number from 1 to 1,000,000"),

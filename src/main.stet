@@ -5,7 +5,7 @@ import system
 import unix { Stderr }
 import ./backdrop
 import ./coverage { Coverage }
-import ./elevations
+import ./elevations { Elevations }
 import ./grid { Grid, Side }
 import ./image
 import ./link { Megahertz, Radio }
@@ -15,8 +15,7 @@ import ./site
 import ./survey { Hop, Survey }
 import ./terrain { Height, Landscape, Length, Percent, Terrain }
 
-// Maps where transmitters reach over real or generated hills, and lists the links between the
-// sites.
+// Maps where transmitters reach over real or generated hills, and lists the links between sites.
 data Options {
   out: cli.File,  // where to write the map, as a PPM file
   transmitters: List<Text>,  // a transmitter: X and Y in cells from the top left, HEIGHT in meters
@@ -24,16 +23,19 @@ data Options {
   frequency: Megahertz,  // the frequency
   clearance: Percent = 60.0,  // how much of the first Fresnel zone a clear link needs
   receiver_height: Height = 10.0,  // the antenna height that the map is drawn for
-  elevations: cli.File?,  // an ESRI ASCII grid of real heights, in place of the next eight options
-  width: Side?,  // the map's size from west to east (640 by default)
-  height: Side?,  // the map's size from north to south (480 by default)
-  cell_size: Length?,  // the side of a cell (30 by default)
-  seed: u64?,  // chooses the terrain (1 by default)
-  relief: Height?,  // the most that the ground can rise (500 by default)
+
+  // an ESRI ASCII grid, in place of the next eight options. A site's X,Y may then be in its
+  // coordinates, as in 500350E,4100050N
+  elevations: cli.File?,
+  width: Side?,            // the map's size from west to east (640 by default)
+  height: Side?,           // the map's size from north to south (480 by default)
+  cell_size: Length?,      // the side of a cell (30 by default)
+  seed: u64?,              // chooses the terrain (1 by default)
+  relief: Height?,         // the most that the ground can rise (500 by default)
   ridge_spacing: Length?,  // about how far apart the ridges are (8000 by default)
-  ridges: Percent?,  // from 0 for round hills to 100 for sharp ridges (70 by default)
-  roughness: Percent?,  // from 0 for smooth ground to 100 for crags (50 by default)
-  no_marks: Bool,  // leave the sites and links off the map
+  ridges: Percent?,        // from 0 for round hills to 100 for sharp ridges (70 by default)
+  roughness: Percent?,     // from 0 for smooth ground to 100 for crags (50 by default)
+  no_marks: Bool,          // leave the sites and links off the map
 }
 
 Options is cli.Cli {
@@ -85,7 +87,7 @@ fn Options.hill_option(self) -> Str? {
   none
 }
 
-fn read_elevations(file: cli.File, out: cli.File) -> Terrain {
+fn read_elevations(file: cli.File, out: cli.File) -> Elevations {
   bytes = io.read(file.path()) catch cause { fail Unreadable { cause } }
   if io.is_same_file(out.path(), file.path()) {
     fail Refusal { message: "the map would overwrite the elevation file \"{file.text()}\"" }
@@ -119,8 +121,8 @@ fn Options.survey(self) -> Survey {
     }
 
     ground = read_elevations(file, @out)
-    sites = site.parse_all(@transmitters, @receivers, ground.grid)
-    return Survey { terrain: ground, radio, sites, receiver_height: @receiver_height }
+    sites = site.parse_all(@transmitters, @receivers, ground.terrain.grid, ground)
+    return Survey { terrain: take ground.terrain, radio, sites, receiver_height: @receiver_height }
   }
 
   // The sites are read first, so that a bad one is refused before the hills are made.
@@ -134,7 +136,7 @@ fn run(options: Options) {
     if options.elevations is none {
       picture.grid == Grid { width: options.width else 640, height: options.height else 480 }
     } else {
-      any elevations.parse(_) returned ground { picture.grid == ground.grid }
+      any elevations.parse(_) returned ground { picture.grid == ground.terrain.grid }
     }
   }
 

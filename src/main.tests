@@ -462,3 +462,45 @@ test "generated heights give the same report and map from a file" (seed: u64, wi
     expect read_file_bytes("map.ppm") == read_file_bytes("hills.ppm")
   })
 }
+
+test "a site that's given in coordinates stands in the cell that holds them" with scenarios {
+  file = """
+    ncols 5
+    nrows 3
+    xllcenter 500000
+    yllcenter 4100000
+    cellsize 100
+    240 231 226 221 210
+    228 222 219 228 207
+    215 214 211 209 204
+
+    """
+  expected = """
+    Terrain: 5 x 3 cells of 100 m, highest at 0,0 (240.0 m)
+    Coverage at 5 m above the ground: 86.7% clear, 6.7% partially obstructed, 6.7% blocked
+
+    #  Site    Role         Cell   Ground  Antenna
+    1  Knob    transmitter  0,0   240.0 m   12.5 m
+    2  School  receiver     4,1   207.0 m    9.0 m
+    3  Barn    receiver     0,2   215.0 m    3.5 m
+    4  Shed    receiver     3,2   209.0 m    4.0 m
+
+    Links at 2400 MHz, which need 60% of the first Fresnel zone:
+    From    To       Length  Class    Worst cell       At     Gap   Zone  Clearance
+    Knob    School  0.41 km  blocked  3,1         0.31 km  -1.1 m  3.1 m     -36.3%
+    Knob    Barn    0.20 km  clear    0,2         0.15 km   5.4 m  2.1 m     253.8%
+    Knob    Shed    0.36 km  clear    3,2         0.30 km   6.7 m  2.4 m     276.3%
+    School  Barn    0.41 km  blocked  3,1         0.10 km  -6.6 m  3.1 m    -213.3%
+    School  Shed    0.14 km  clear    3,2         0.10 km   5.5 m  1.9 m     285.4%
+    Barn    Shed    0.30 km  clear    1,2         0.10 km   2.7 m  2.9 m      92.3%
+
+    """
+  sites = "-t Knob,500000E,4100200N,12.5 -r School,500350E,4100050N,9"
+    + " -r Barn,499950E,4099950N,3.5 -r Shed,3,2,4"
+  expect_file_report(file, "-f 2400 --receiver-height 5 {sites}", expected)
+}
+
+test "a point that's off the map is refused, with its site" with scenarios {
+  message = `--receiver "Far,1090E,2000N,5": that point is off the elevation file's map`
+  expect_refusal(small_file, "-r Far,1090E,2000N,5", message)
+}

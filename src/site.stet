@@ -1,4 +1,6 @@
 // The named transmitters and receiver stations, as the user gives them.
+import ./elevations { Elevations }
+import ./frame { Meters }
 import ./grid { Cell, Coordinate, Grid }
 import ./link { Antenna }
 import ./terrain { Height }
@@ -10,14 +12,23 @@ pub table Problem | message: Str {
   bad_form        | "expected NAME,X,Y,HEIGHT"
   bad_cell        | "X and Y have to be whole numbers of cells"
   off_map         | "X has to be from 0 to the width less 1, and Y from 0 to the height less 1"
+  bad_point       | "coordinates need a number that ends in E, and then one that ends in N"
+  point_off_map   | "that point is off the elevation file's map"
+  no_file         | "coordinates in E and N need --elevations"
   bad_height      | "the antenna's height has to be from 0 to 100,000 meters"
   name_taken      | "another site has that name"
 }
 
 pub data InvalidSite { role: Role, text: Text, problem: Problem }
 
-// Reads sites such as "Bald Knob,120,45,30". The transmitters come first in the result.
-pub fn parse_all(transmitters: [Text], receivers: [Text], grid: Grid) -> List<Site> {
+// Reads sites such as "Bald Knob,120,45,30", or with a file, "School,500350E,4100050N,8". The
+// transmitters come first in the result.
+pub fn parse_all(
+  transmitters: [Text],
+  receivers: [Text],
+  grid: Grid,
+  file: read Elevations? = none,
+) -> List<Site> {
   claim if succeeds { result.size == transmitters.size + receivers.size }
   claim if succeeds {
     every index, site in result { (site.role == :transmitter) == (index < transmitters.size) }
@@ -34,13 +45,13 @@ pub fn parse_all(transmitters: [Text], receivers: [Text], grid: Grid) -> List<Si
   }
 
   var sites = List<Site>()
-  for text in transmitters { add(edit sites, text, :transmitter, grid) }
-  for text in receivers { add(edit sites, text, :receiver, grid) }
+  for text in transmitters { add(edit sites, text, :transmitter, grid, file) }
+  for text in receivers { add(edit sites, text, :receiver, grid, file) }
   sites
 }
 
-fn add(edit sites: List<Site>, text: Str, role: Role, grid: Grid) {
-  site = parse(text, role, grid) catch problem { fail InvalidSite { role, text, problem } }
+fn add(edit sites: List<Site>, text: Str, role: Role, grid: Grid, file: read Elevations?) {
+  site = parse(text, role, grid, file) catch problem { fail InvalidSite { role, text, problem } }
   if sites.any(other => other.name == site.name) {
     fail InvalidSite { role, text, problem: :name_taken }
   }
@@ -48,19 +59,33 @@ fn add(edit sites: List<Site>, text: Str, role: Role, grid: Grid) {
   sites.push(site)
 }
 
-fn parse(text: Str, role: Role, grid: Grid) -> Site {
+fn parse(text: Str, role: Role, grid: Grid, file: read Elevations? = none) -> Site {
   claim if succeeds { grid.has(result.antenna.cell) }
 
   fields = text.split(',').map(field => field.trim())
   [name, x, y, height] = fields else fail Problem.bad_form
   if name.is_empty() { fail Problem.bad_form }
 
-  cell = Cell { x: parse_coordinate(x), y: parse_coordinate(y) }
-  if not grid.has(cell) { fail Problem.off_map }
-
+  is_point = [x, y].any(field => field.ends_with("E") or field.ends_with("N"))
+  cell = if is_point { parse_point(x, y, grid, file) } else { parse_cell(x, y, grid) }
   meters = height.to_float() else fail Problem.bad_height
   antenna = Antenna { cell, height: Height.of(meters) else fail Problem.bad_height }
   Site { name, role, antenna }
+}
+
+fn parse_point(x: Str, y: Str, grid: Grid, file: read Elevations?) -> Cell {
+  some(source) = file else fail Problem.no_file
+  east = parse_meters(x, "E") else fail Problem.bad_point
+  north = parse_meters(y, "N") else fail Problem.bad_point
+  source.frame.cell_at(grid, east, north) else fail Problem.point_off_map
+}
+
+fn parse_meters(text: Str, suffix: Str) -> Meters? { Meters.read(try text.strip_suffix(suffix)) }
+
+fn parse_cell(x: Str, y: Str, grid: Grid) -> Cell {
+  cell = Cell { x: parse_coordinate(x), y: parse_coordinate(y) }
+  if not grid.has(cell) { fail Problem.off_map }
+  cell
 }
 
 fn parse_coordinate(text: Str) -> Coordinate {

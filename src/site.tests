@@ -34,3 +34,28 @@ test "a name can't repeat any earlier site's, in either role" {
     map,
   ) fails InvalidSite { problem: :name_taken, .. }
 }
+
+// Its south-west corner is at 1000 E and -30 N.
+fn small_file() -> Elevations {
+  elevations.parse("ncols 3\nnrows 2\nxllcorner 1000\nyllcenter -15\ncellsize 30\n1 2 3 4 5 6")
+}
+
+fn cell_on_file(text: Str) -> Cell {
+  file = small_file()
+  parse(text, :receiver, file.terrain.grid, file).antenna.cell
+}
+
+test "with a file, a site may be given in its coordinates, or still by its cell" {
+  expect cell_on_file(each("a,1060E,-0.5N,3", "a, 1.06E3E , -3e1N ,3", "a,2,1,3"))
+    == Cell { x: 2, y: 1 }
+  expect cell_on_file("a,1000E,0N,3") == Cell { x: 0, y: 0 }
+}
+
+test "each mistake in a site's coordinates is refused" {
+  expect cell_on_file(
+    each("a,1000E,0,3", "a,0,0N,3", "a,0N,1000E,3", "a,1000E,0E,3")
+  ) fails :bad_point
+  expect cell_on_file(each("a,E,0N,3", "a,1000E,NaN,3", "a,1e999E,0N,3")) fails :bad_point
+  expect cell_on_file(each("a,999E,0N,3", "a,1090E,0N,3", "a,1000E,30N,3")) fails :point_off_map
+  expect parse("a,1E,2N,3", :receiver, map) fails :no_file
+}
