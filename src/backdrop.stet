@@ -8,6 +8,7 @@ import ./terrain { Terrain }
 
 const clear_color = srgb(0x35d0a0)
 const partial_color = srgb(0xffc933)
+const unknown_color = srgb(0xa040e0)
 const valley_color = srgb(0x9097a8)
 const summit_color = srgb(0xf4f1ec)
 
@@ -22,8 +23,7 @@ const ambient_light: F32 = 0.2
 const slope_exaggeration = 3.0
 
 pub fn draw(terrain: Terrain, coverage: Coverage) -> Image {
-  // The ground gets paler from sea level up, or from its lowest cell if that's below the sea.
-  base = min(terrain.lowest_height(), 0.0)
+  base = terrain.base_level()
   rise = terrain.height(terrain.summit()) - base
   Image(terrain.grid, cell => {
     level = if rise > 0.0 { F32((terrain.height(cell) - base) / rise) } else { F32(0.0) }
@@ -36,6 +36,7 @@ fn tinted(ground: Rgb, class: Class) -> Rgb {
   match class {
     :clear => ground.mix(clear_color, tint)
     :partial => ground.mix(partial_color, tint)
+    :unknown => ground.mix(unknown_color, tint)
     :blocked => ground
   }
 }

@@ -30,8 +30,9 @@ pub data Antenna { cell: Cell, height: Height }
 // A higher rank is better.
 pub table Class | rank: Int | title: Str {
   blocked       | 0         | "blocked"
-  partial       | 1         | "partially obstructed"
-  clear         | 2         | "clear"
+  unknown       | 1         | "unknown"
+  partial       | 2         | "partially obstructed"
+  clear         | 3         | "clear"
 }
 
 // A gap as a percentage of the zone's radius. At 0 the ground touches the sight line, and at 100 it
@@ -57,6 +58,7 @@ pub type Link {
   wavelength: F64,
 }
   claim @terrain.grid.has(@profile.from) and @terrain.grid.has(@profile.to)
+  claim not @terrain.is_hole(@profile.from) and not @terrain.is_hole(@profile.to)
 
   // These follow from the options' limits, with room for rounding, and keep a clearance finite.
   claim 0.09 * F64(@profile.steps()) <= @length <= 2e12
@@ -65,6 +67,7 @@ pub type Link {
 
 pub fn Link.new(terrain: Terrain, from: Antenna, to: Antenna, frequency: Megahertz) -> Link {
   require terrain.grid.has(from.cell), terrain.grid.has(to.cell)
+  require not terrain.is_hole(from.cell), not terrain.is_hole(to.cell)
 
   claim never panics
   claim identical(result.terrain, terrain)
@@ -121,9 +124,28 @@ spec fn is_at_step(offset: F64, length: F64, step: Int, steps: Int) -> Bool {
   (offset + length / 2.0 - F64(step) * (length / F64(steps))).abs() <= 0.005
 }
 
+// Returns true if no hole has a share in the ground's height where the line passes a cell.
+fn Link.is_known(self, step: Coordinate) -> Bool {
+  proved require step <= @span_count()
+  claim never panics
+
+  if step == 0 or step == @span_count() { return true }
+
+  // On a line through the cell's center, `beside` is that cell again.
+  crossing = @profile.crossing(step)
+  proof profile.stays_on_the_map(@profile, @terrain.grid, step)
+  not @terrain.is_hole(crossing.cell) and not @terrain.is_hole(crossing.beside)
+}
+
+fn Link.is_span_known(self, index: Coordinate) -> Bool {
+  proved require index < @span_count()
+
+  @is_known(index) and @is_known(index + 1)
+}
+
 // Returns the place where the line passes a cell of the profile.
 fn Link.place(self, step: Coordinate) -> Place {
-  proved require 0 < @span_count() and step <= @span_count()
+  proved require 0 < @span_count() and step <= @span_count() and @is_known(step)
   claim never panics
   claim result.headroom.abs() <= 1e7
   claim is_at_step(result.offset, @length, step, @span_count())
@@ -155,7 +177,7 @@ fn Link.place(self, step: Coordinate) -> Place {
 }
 
 fn Link.span(self, index: Coordinate) -> Span {
-  proved require index < @span_count()
+  proved require index < @span_count() and @is_span_known(index)
 
   Span { from: @place(index), to: @place(index + 1) }
 }
@@ -225,7 +247,7 @@ fn Link.dip(self, span: Span) -> Place? {
 // A span's least clearance is at its dip or at one of its ends. Its far end is left to the next
 // span, if there is one. The map runs this for every span, so it's inline.
 inline fn Link.worst_place(self, index: Coordinate, span: Span) -> Place {
-  proved require index < @span_count() and identical(span, @span(index))
+  proved require index < @span_count() and @is_span_known(index) and identical(span, @span(index))
   claim never panics
   claim terminates
   claim @can_test(result)
@@ -258,24 +280,36 @@ inline fn Link.worst_place(self, index: Coordinate, span: Span) -> Place {
 }
 
 spec fn Link.span_clearance(self, index: Coordinate) -> Clearance {
-  require index < @span_count()
+  require index < @span_count(), @is_span_known(index)
 
   @clearance(@worst_place(index, @span(index)))
 }
 
-// Returns a span's worst point.
-fn Link.point(self, index: Coordinate) -> Point {
+// Returns the worst point on a span's known ground, if it has any. In a span that runs into a hole,
+// that's the place where it starts, unless that's an antenna's foot.
+fn Link.point(self, index: Coordinate) -> Point? {
   proved require index < @span_count()
   claim never panics
   claim terminates
-  claim result.clearance == @span_clearance(index)
-  claim if index > 0 { result.clearance <= @clearance(@place(index)) }
+  claim (result is none) == not @has_point(index)
+  claim if result is some(point) { point.clearance == @least_clearance(index) }
+  claim if result is some(point) and index > 0 { point.clearance <= @clearance(@place(index)) }
+
+  if not @is_span_known(index) {
+    return if index > 0 and @is_known(index) { @point_at(@place(index), index) } else { none }
+  }
 
   span = @span(index)
   place = @worst_place(index, span)
   is_nearer_start = place.offset - span.from.offset <= span.to.offset - place.offset
+  @point_at(place, if is_nearer_start { index } else { index + 1 })
+}
+
+fn Link.point_at(self, place: Place, nearest_step: Coordinate) -> Point {
+  proved require @can_test(place) and nearest_step <= @span_count()
+
   Point {
-    cell: @profile.cell(if is_nearer_start { index } else { index + 1 }),
+    cell: @profile.cell(nearest_step),
     distance: @length / 2.0 + place.offset,
     gap: @gap(place),
     zone_radius: @zone_radius(place),
@@ -283,81 +317,135 @@ fn Link.point(self, index: Coordinate) -> Point {
   }
 }
 
+spec fn Link.has_point(self, index: Coordinate) -> Bool {
+  require index < @span_count()
+
+  @is_span_known(index) or (index > 0 and @is_known(index))
+}
+
+spec fn Link.least_clearance(self, index: Coordinate) -> Clearance {
+  require index < @span_count(), @has_point(index)
+
+  if @is_span_known(index) { @span_clearance(index) } else { @clearance(@place(index)) }
+}
+
 spec fn Link.is_sight_line_open(self) -> Bool {
-  (every step in 1..@span_count() { @clearance(@place(step)) > 0.0 })
-    and every index in 0..@span_count() { @span_clearance(index) > 0.0 }
+  (every step in 1..@span_count() {
+    if @is_known(step) { @clearance(@place(step)) > 0.0 }
+  })
+    and every index in 0..@span_count() {
+      if @is_span_known(index) { @span_clearance(index) > 0.0 }
+    }
+}
+
+spec fn Link.is_all_known(self) -> Bool {
+  every step in 0..@span_count() { @is_known(step) }
 }
 
 spec fn Link.has_terrain_in_zone(self, required: Percent) -> Bool {
-  any index in 0..@span_count() { @span_clearance(index) < required }
+  any index in 0..@span_count() { @is_span_known(index) and @span_clearance(index) < required }
 }
 
 pub fn Link.class(self, required: Percent) -> Class {
   claim never panics
   claim terminates
   claim (result == :blocked) == not @is_sight_line_open()
-  claim (result == :partial) == (@is_sight_line_open() and @has_terrain_in_zone(required))
+  claim (result == :unknown) == (@is_sight_line_open() and not @is_all_known())
+  claim (result == :partial)
+    == (@is_sight_line_open() and @is_all_known() and @has_terrain_in_zone(required))
 
   if @span_count() == 0 { return :clear }
 
   // This starts at the far end, since a low receiver is most often hidden by a hill near it.
   // Keeping each place for the next span saves working it out twice.
-  var class = Class.clear, to = @place(@span_count())
+  var is_partial = false, is_unknown = false
+  var previous: Place? = @place(@span_count())
   for index in reverse 0..@span_count() {
-    invariant identical(to, @place(index))
-    invariant every done in index..@span_count() { @span_clearance(done) > 0.0 }
-    invariant every done in max(index, 1)..@span_count() { @clearance(@place(done)) > 0.0 }
-    invariant (class == :partial)
-      == any done in index..@span_count() { @span_clearance(done) < required }
+    invariant (previous is not none) == @is_known(index)
+    invariant if previous is some(to) { identical(to, @place(index)) }
+    invariant every done in index..@span_count() {
+      if @is_span_known(done) { @span_clearance(done) > 0.0 }
+    }
+
+    invariant every done in max(index, 1)..@span_count() {
+      if @is_known(done) { @clearance(@place(done)) > 0.0 }
+    }
+
+    invariant is_unknown == any done in index..@span_count() { not @is_known(done) }
+    invariant is_partial == any done in index..@span_count() {
+      @is_span_known(done) and @span_clearance(done) < required
+    }
+
+    // Known ground beyond a hole may still block the link.
+    if not @is_known(index) {
+      is_unknown = true
+      previous = none
+      continue
+    }
 
     // Most blocked links are blocked at a cell, which is quicker to test than a whole span.
     from = @place(index)
     if index > 0 and @clearance(from) <= 0.0 { return :blocked }
 
-    clearance = @clearance(@worst_place(index, Span { from, to }))
-    if clearance <= 0.0 { return :blocked }
-    if clearance < required { class = :partial }
-    to = from
+    if previous is some(to) {
+      clearance = @clearance(@worst_place(index, Span { from, to }))
+      if clearance <= 0.0 { return :blocked }
+      if clearance < required { is_partial = true }
+    }
+
+    previous = from
   }
 
-  class
+  if is_unknown { :unknown } else if is_partial { :partial } else { :clear }
 }
 
-// Returns the point with the least clearance, or none if both antennas are in one cell. That
-// needn't be the point with the smallest gap, since the zone is widest in the middle.
+// Returns the point on known ground with the least clearance. That needn't be the point with the
+// smallest gap, since the zone is widest in the middle. It's none if both antennas are in one cell,
+// or if no ground between them is known.
 pub fn Link.worst_point(self) -> Point? {
   claim never panics
   claim terminates
-  claim (result is none) == (@profile.from == @profile.to)
+  claim (result is none) == every index in 0..@span_count() { not @has_point(index) }
+  claim if @is_all_known() { (result is none) == (@profile.from == @profile.to) }
   claim if result is some(worst) {
-    every index in 0..@span_count() { worst.clearance <= @span_clearance(index) }
+    every index in 0..@span_count() {
+      if @is_span_known(index) { worst.clearance <= @span_clearance(index) }
+    }
   }
 
   claim if result is some(worst) {
-    every step in 1..@span_count() { worst.clearance <= @clearance(@place(step)) }
+    every step in 1..@span_count() {
+      if @is_known(step) { worst.clearance <= @clearance(@place(step)) }
+    }
   }
 
   claim if result is some(worst) {
     any index in 0..@span_count() {
-      identical(worst, @point(index)) and worst.clearance == @span_clearance(index)
+      @has_point(index)
+        and identical(result, @point(index))
+        and worst.clearance == @least_clearance(index)
     }
   }
 
-  if @span_count() == 0 { return none }
-  var worst = @point(0)
-  for index in 1..@span_count() {
-    point = @point(index)
-    if point.clearance < worst.clearance { worst = point }
+  var worst: Point? = none
+  for index in 0..@span_count() {
+    point = @point(index) else continue
+    if worst is some(earlier) and earlier.clearance <= point.clearance { continue }
+    worst = point
   }
 
   worst
 }
 
-// A row of the table can't contradict itself.
+// A row of the table can't contradict itself. An unknown link's row has no clearance.
 pub proof fn the_worst_point_explains_the_class(link: Link, required: Percent) {
   claim if link.class(required) returns class and link.worst_point() returns some(worst) {
     (class == :blocked) == (worst.clearance <= 0.0)
-      and (class == :partial) == (0.0 < worst.clearance < required)
+      and if class != :unknown { (class == :partial) == (0.0 < worst.clearance < required) }
+  }
+
+  claim if link.class(required) returns class and link.worst_point() returns none {
+    class == if link.profile.from == link.profile.to { :clear } else { :unknown }
   }
 }
 
@@ -366,7 +454,9 @@ pub proof fn less_clearance_is_never_better(tight: Link, roomy: Link, required: 
       and roomy.worst_point() returns some(high)
       and tight.class(required) returns tight_class
       and roomy.class(required) returns roomy_class {
-    if low.clearance <= high.clearance { tight_class.rank <= roomy_class.rank }
+    if low.clearance <= high.clearance and roomy_class != :unknown {
+      tight_class.rank <= roomy_class.rank
+    }
   }
 }
 

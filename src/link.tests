@@ -1,3 +1,4 @@
+import random
 import ./grid { Grid }
 
 // At this frequency the wavelength is 1 m.
@@ -124,7 +125,9 @@ test "a taller mast or a higher frequency is never worse" (seed: u64, a: Mast, b
 test "the ends of every range give finite clearances" {
   ground = hills(1, each(0.0, 100_000.0), each(0.1, 1_000_000.0))
   link = end_to_end(ground, each(0.0, 100_000.0), each(0.003, 3_000_000.0))
-  for index in 0..link.span_count() { expect link.point(index).clearance.is_finite() }
+  for index in 0..link.span_count() {
+    expect link.point(index) is some(point) and point.clearance.is_finite()
+  }
 }
 
 test "the worst point is deepest in the zone, and needn't be the highest" {
@@ -149,6 +152,7 @@ test "exactly the required clearance is enough" {
 
 // A plain version, from the textbook, which can look at any point of a path. `ground` has the
 // heights where the line passes each cell, and `start` and `end` are the antennas' altitudes.
+// Unknown ground is NaN.
 data ModelPath { ground: List<F64>, start: F64, end: F64, length: F64, megahertz: F64 }
 
 fn ModelPath.new(ground: Terrain, a: Antenna, b: Antenna, megahertz: F64) -> ModelPath {
@@ -156,8 +160,10 @@ fn ModelPath.new(ground: Terrain, a: Antenna, b: Antenna, megahertz: F64) -> Mod
   parts = max(east.abs(), south.abs())
   ModelPath {
     ground: List.filled_by(parts + 1, part => {
-      t = F64(part) / F64(parts)
-      model_ground(ground, F64(a.cell.x) + F64(east) * t, F64(a.cell.y) + F64(south) * t)
+      // Dividing last keeps a cell's center exact.
+      x = F64(a.cell.x) + F64(east * part) / F64(parts)
+      y = F64(a.cell.y) + F64(south * part) / F64(parts)
+      model_ground(ground, x, y)
     }),
     start: ground.height(a.cell) + a.height,
     end: ground.height(b.cell) + b.height,
@@ -172,7 +178,10 @@ fn model_ground(ground: Terrain, x: F64, y: F64) -> F64 {
   for row in 0..ground.grid.height {
     for column in 0..ground.grid.width {
       weight = max(1.0 - (x - F64(column)).abs(), 0.0) * max(1.0 - (y - F64(row)).abs(), 0.0)
-      height += weight * ground.height(Cell { x: column, y: row })
+      if weight == 0.0 { continue }
+      cell = Cell { x: column, y: row }
+      if ground.is_hole(cell) { return F64.nan() }
+      height += weight * ground.height(cell)
     }
   }
 
@@ -181,10 +190,16 @@ fn model_ground(ground: Terrain, x: F64, y: F64) -> F64 {
 
 fn ModelPath.part_length(self) -> F64 { @length / F64(@ground.size - 1) }
 
+fn ModelPath.height_in(self, part: Int, distance: F64) -> F64 {
+  @ground[part] + (@ground[part + 1] - @ground[part]) * (distance / @part_length() - F64(part))
+}
+
 fn ModelPath.gap(self, distance: F64) -> F64 {
-  position = distance / @part_length()
-  part = position.floor().to_int_clamped(0, @ground.size - 2)
-  height = @ground[part] + (@ground[part + 1] - @ground[part]) * (position - F64(part))
+  part = (distance / @part_length()).floor().to_int_clamped(0, @ground.size - 2)
+  @gap_over(@height_in(part, distance), distance)
+}
+
+fn ModelPath.gap_over(self, height: F64, distance: F64) -> F64 {
   bulge = distance * (@length - distance) * 3.0 / (8.0 * 6.371e6)
   @start + (@end - @start) * distance / @length - height - bulge
 }
@@ -197,22 +212,34 @@ fn ModelPath.clearance(self, distance: F64) -> F64 {
   100.0 * @gap(distance) / @zone_radius(distance)
 }
 
+fn ModelPath.clearance_in(self, part: Int, distance: F64) -> F64 {
+  100.0 * @gap_over(@height_in(part, distance), distance) / @zone_radius(distance)
+}
+
 // Returns evenly spaced distances, including both limits.
 fn spread(low: F64, high: F64, parts: Int) -> List<F64> {
   List.filled_by(parts + 1, part => low + (high - low) * F64(part) / F64(parts))
 }
 
-// This knows nothing of where a worst point can be. It samples each straight piece of ground, and
-// then closes in on the worst sample.
+// This knows nothing of where a worst point can be. It samples each straight piece of known ground,
+// and then closes in on the worst sample.
 fn ModelPath.least_clearance(self) -> F64 {
   var least = F64.infinity()
   for part in 0..@ground.size - 1 {
+    if @ground[part].is_nan() { continue }
+    if part > 0 {
+      start = F64(part) * @part_length()
+      least = min(least, 100.0 * @gap_over(@ground[part], start) / @zone_radius(start))
+    }
+
+    if @ground[part + 1].is_nan() { continue }
     var low = max(F64(part) * @part_length(), 0.01)
     var high = min(F64(part + 1) * @part_length(), @length - 0.01)
     for _ in 0..8 {
       samples = spread(low, high, 32)
-      worst = samples.find_min_by(distance => @clearance(distance)) else panic("there are samples")
-      least = min(least, @clearance(samples[worst]))
+      worst = samples.find_min_by(distance => @clearance_in(part, distance))
+        else panic("there are samples")
+      least = min(least, @clearance_in(part, samples[worst]))
       (low, high) = (samples[max(worst - 1, 0)], samples[min(worst + 1, 32)])
     }
   }
@@ -298,4 +325,107 @@ test "a level hop's clearance is the same over thousands of cells as over two" {
   })
 
   expect (clearances[0] - clearances[1]).abs() < 1e-4
+}
+
+// In a list of heights, this stands for a hole.
+const nodata = -9999.0
+
+fn with_holes(heights: [F64], width: Int, cell_size: F64) -> Terrain {
+  Terrain.in_order(Grid { width, height: heights.size / width }, cell_size, index => {
+    if heights[index] == nodata { none } else { heights[index] }
+  })
+}
+
+fn over_holes(heights: [F64], antenna: Height = 20.0) -> (Class, Cell?) {
+  ground = with_holes(heights, heights.size, 200.0)
+  link = end_to_end(ground, antenna)
+  (link.class(60.0), link.worst_point()?.cell)
+}
+
+test "a link across a hole is unknown, whether or not known ground is in its zone" {
+  expect over_holes([0.0, each(0.0, 19.0), 0.0, nodata, 0.0, each(0.0, 19.0), 0.0]).0 == :unknown
+}
+
+test "known ground blocks a link on either side of a hole, or alone between two" {
+  expect over_holes([0.0, 21.0, nodata, 0.0, 0.0]) == (:blocked, Cell { x: 1, y: 0 })
+  expect over_holes([0.0, 0.0, nodata, 21.0, 0.0]) == (:blocked, Cell { x: 3, y: 0 })
+  expect over_holes([0.0, nodata, 21.0, nodata, 0.0]) == (:blocked, Cell { x: 2, y: 0 })
+}
+
+test "an antenna's own foot doesn't block a link across a hole" {
+  expect over_holes([0.0, nodata, 0.0], 0.0) == (:unknown, none)
+}
+
+test "a hole counts if it has any share in the ground, and not if the line only passes by" {
+  var heights = List.filled(15, 0.0)
+  heights[6] = nodata  // This is the cell 1,1.
+  ground = with_holes(heights, 5, 30.0)
+  (from, to, class) = each(
+    ((0, 0), (4, 0), Class.clear),  // Along the next row.
+    ((0, 1), (1, 0), :clear),       // Past its corner.
+    ((1, 2), (3, 0), :clear),       // Through the center of the next cell.
+    ((0, 0), (4, 1), :unknown),     // It has a quarter share.
+    ((0, 0), (2, 1), :unknown),     // It has half, from each side.
+    ((0, 1), (2, 2), :unknown),
+  )
+  a = Antenna { cell: Cell { x: from.0, y: from.1 }, height: 50.0 }
+  b = Antenna { cell: Cell { x: to.0, y: to.1 }, height: 50.0 }
+  expect Link(ground, a, b, one_meter).class(60.0) == class
+}
+
+// Punches holes in about a fifth of the cells, but not under the masts.
+fn punched(ground: Terrain, seed: u64, masts: [Mast]) -> Terrain {
+  var dice = random.new(seed)
+  Terrain.in_order(square, ground.cell_size, index => {
+    cell = square.cell_at(index)
+    is_hole = dice.below(5) == 0 and not masts.any(mast => mast.antenna().cell == cell)
+    if is_hole { none } else { ground.height(cell) }
+  })
+}
+
+test "a link with holes has the class and clearance of its known ground, from either end" (
+  seed: u64,
+  a: Mast,
+  b: Mast,
+) {
+  if a.antenna().cell == b.antenna().cell { return }
+  ground = punched(hills(seed, cell_size: each(30.0, 200.0, 9000.0)), seed, [a, b])
+  link = Link(ground, a.antenna(), b.antenna(), 146.0)
+  model = ModelPath(ground, a.antenna(), b.antenna(), 146.0)
+  least = model.least_clearance()
+  expected: Class = if least <= 0.0 {
+    :blocked
+  } else if model.ground.any(height => height.is_nan()) {
+    :unknown
+  } else if least < 60.0 {
+    :partial
+  } else {
+    :clear
+  }
+
+  expect link.class(60.0) == expected
+  expect (link.worst_point() is none) == (least == F64.infinity())
+  if link.worst_point() is some(worst) { expect (worst.clearance - least).abs() < 1e-4 }
+
+  back = Link(ground, b.antenna(), a.antenna(), 146.0)
+  expect back.class(60.0) == expected
+  expect back.worst_point()?.clearance == link.worst_point()?.clearance
+}
+
+test "whatever fills the holes, a link that isn't unknown keeps its class" (
+  seed: u64,
+  a: Mast,
+  b: Mast,
+) {
+  whole = hills(seed)
+  ground = punched(whole, seed, [a, b])
+  class = Link(ground, a.antenna(), b.antenna(), 146.0).class(60.0)
+  change = each(-1000.0, 0.0, 20.0, 9000.0)
+  filled = Terrain(square, 200.0, cell => {
+    whole.height(cell) + if ground.is_hole(cell) { change } else { 0.0 }
+  })
+
+  if class != :unknown {
+    expect Link(filled, a.antenna(), b.antenna(), 146.0).class(60.0) == class
+  }
 }

@@ -13,7 +13,7 @@ pub fn terrain_summary(survey: Survey) -> Text {
 }
 
 pub fn coverage_summary(survey: Survey, coverage: Coverage) -> Text {
-  shares = Class.all.reversed().map(class => {
+  shares = [Class.clear, :partial, :blocked].map(class => {
     share = F64(coverage.classes.count(each => each == class)) / F64(coverage.classes.size)
     "{(share * 100.0).to_fixed(1)}% {class.title}"
   })
@@ -56,6 +56,8 @@ pub fn link_table(survey: Survey, hops: [Hop]) -> Text {
 
 fn link_row(hop: Hop) -> List<Text> {
   var row: List<Text> = [hop.from.name, hop.to.name, kilometers(hop.length), hop.class.title]
+  if hop.class == :unknown { return row }
+
   if hop.worst is some(worst) {
     row.extend([
       cell_text(worst.cell),

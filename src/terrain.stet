@@ -19,9 +19,12 @@ pub data Landscape {
   roughness: Percent,     // How tall each finer layer of detail is, beside the layer before it.
 }
 
+// A hole is a cell whose height isn't known. It's stored as this, which is under any ground.
+const hole = -F64.infinity()
+
 pub type Terrain { pub readonly grid: Grid, pub readonly cell_size: Length, heights: List<F64> }
   claim @heights.size == @grid.cell_count()
-  claim every height in @heights { -1_000_000.0 <= height <= 1_000_000.0 }
+  claim every height in @heights { height == hole or -1_000_000.0 <= height <= 1_000_000.0 }
 
 pub fn Terrain.new(grid: Grid, cell_size: Length, height_of: pure fn(Cell) -> Altitude) -> Terrain {
   // To fill a List<Altitude>, `filled_by` would need twice the memory.
@@ -29,31 +32,43 @@ pub fn Terrain.new(grid: Grid, cell_size: Length, height_of: pure fn(Cell) -> Al
   Terrain { grid, cell_size, heights }
 }
 
-// Asks for the heights one at a time, row by row, by each cell's index. Memory is only taken as
-// they arrive, since a file may promise more than it has.
+// Asks for the heights one at a time, row by row, by each cell's index. A hole's is none. Memory is
+// only taken as they arrive, since a file may promise more than it has.
 pub fn Terrain.in_order<E>(
   grid: Grid,
   cell_size: Length,
-  height_at: fn(Size) -> Altitude fails E,
+  height_at: fn(Size) -> Altitude? fails E,
 ) -> Terrain {
   var heights = List<F64>()
-  for index in 0..grid.cell_count() { heights.push(height_at(index)) }
+  for index in 0..grid.cell_count() { heights.push(height_at(index) else hole) }
   Terrain { grid, cell_size, heights }
 }
 
+pub fn Terrain.is_hole(self, cell: Cell) -> Bool { @heights[@grid.index_of(cell)] == hole }
+
+pub fn Terrain.has_holes(self) -> Bool { @heights.has(hole) }
+
 pub fn Terrain.height(self, cell: Cell) -> F64 {
+  require not @is_hole(cell)
   claim -1_000_000.0 <= result <= 1_000_000.0
 
   @heights[@grid.index_of(cell)]
 }
 
-// If several cells are equally high, this is the first of them, row by row.
+// If several cells are equally high, this is the first of them, row by row. It's only a hole if
+// they all are.
 pub fn Terrain.summit(self) -> Cell {
   @grid.cell_at(@heights.find_max_by(height => height) else panic("a grid has at least one cell"))
 }
 
-pub fn Terrain.lowest_height(self) -> F64 {
-  @heights.min_by(height => height) else panic("a grid has at least one cell")
+// Returns sea level, or the lowest cell's height if that's below it.
+pub fn Terrain.base_level(self) -> F64 {
+  var level = 0.0
+  for height in @heights {
+    if height != hole and height < level { level = height }
+  }
+
+  level
 }
 
 // The landscape is laid out in meters, so smaller cells show the same hills in more detail.

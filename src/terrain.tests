@@ -45,3 +45,10 @@ test "no cell is higher than the summit, however low the hills are" (seed: u64) 
   top = ground.height(ground.summit())
   expect ground.heights.all(height => height <= top)
 }
+
+test "a hole is neither the summit nor the base, even below the sea" {
+  heights: List<Altitude?> = [none, -30.0, -7.0, none]
+  ground = Terrain.in_order(Grid { width: 2, height: 2 }, 30.0, index => heights[index])
+  expect ground.summit() == Cell { x: 0, y: 1 } and ground.base_level() == -30.0
+  expect ground.has_holes() and not generate(hill_country, small, 500.0).has_holes()
+}
