@@ -1,7 +1,7 @@
 // Colors each cell by its coverage class, and lights it by its slope.
 import shading { Rgb, Vec3, saturate, srgb, vec3 }
 import ./coverage { Coverage }
-import ./grid { Cell }
+import ./grid { Cell, Coordinate }
 import ./image { Image }
 import ./link { Class }
 import ./terrain { Terrain }
@@ -26,6 +26,7 @@ pub fn draw(terrain: Terrain, coverage: Coverage) -> Image {
   base = terrain.base_level()
   rise = terrain.height(terrain.summit()) - base
   Image(terrain.grid, cell => {
+    if terrain.is_hole(cell) { return tinted(valley_color, :unknown) * light_on(0.0, 0.0) }
     level = if rise > 0.0 { F32((terrain.height(cell) - base) / rise) } else { F32(0.0) }
     ground = valley_color.mix(summit_color, level * level)
     tinted(ground, coverage.class(cell)) * hillshade(terrain, cell)
@@ -43,17 +44,26 @@ fn tinted(ground: Rgb, class: Class) -> Rgb {
 
 // Returns the light that falls on a cell, up to 1 on a slope that faces the sun.
 fn hillshade(terrain: Terrain, cell: Cell) -> F32 {
-  // At the map's edge, a cell stands in for its missing neighbor.
-  west = Cell { ..cell, x: max(cell.x - 1, 0) }
-  east = Cell { ..cell, x: min(cell.x + 1, terrain.grid.width - 1) }
-  north = Cell { ..cell, y: max(cell.y - 1, 0) }
-  south = Cell { ..cell, y: min(cell.y + 1, terrain.grid.height - 1) }
-  normal = vec3(-slope(terrain, west, east), -slope(terrain, north, south), 1.0)
+  (west, east) = (neighbor(terrain, cell, -1, 0), neighbor(terrain, cell, 1, 0))
+  (north, south) = (neighbor(terrain, cell, 0, -1), neighbor(terrain, cell, 0, 1))
+  light_on(slope(terrain, west, east), slope(terrain, north, south))
+}
+
+// At the map's edge or beside a hole, a cell stands in for its missing neighbor.
+fn neighbor(terrain: Terrain, cell: Cell, east: Int, south: Int) -> Cell {
+  x = Coordinate.of(cell.x + east) else return cell
+  y = Coordinate.of(cell.y + south) else return cell
+  next = Cell { x, y }
+  if terrain.grid.has(next) and not terrain.is_hole(next) { next } else { cell }
+}
+
+fn light_on(rise_east: F32, rise_south: F32) -> F32 {
+  normal = vec3(-rise_east, -rise_south, 1.0)
   facing = saturate(normal.dot(toward_sun) / normal.length())
   shading.mix(ambient_light, 1.0, facing * facing)
 }
 
-// `to` is east or south of `from`, or the same cell if the map is only one cell across.
+// `to` is east or south of `from`, or the same cell if it has no neighbor on either side.
 fn slope(terrain: Terrain, from: Cell, to: Cell) -> F32 {
   if from == to { return 0.0 }
   run = F64(to.x - from.x + to.y - from.y) * terrain.cell_size

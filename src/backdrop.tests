@@ -70,3 +70,30 @@ test "ground that's below the sea looks as it would above it" {
   depth = each(50.0, 99.5, 100.0, 1000.0)
   expect draw_row(heights.map(height => height - depth)) == draw_row(heights)
 }
+
+// Returns a 5 x 5 plane, with a hole in the middle.
+fn plane_with_hole(rise_east: F64, rise_south: F64) -> Terrain {
+  Terrain.in_order(Grid { width: 5, height: 5 }, 1.0, index => {
+    if index == 12 { return none }
+    900.0 + F64(index % 5) * rise_east + F64(index / 5) * rise_south
+  })
+}
+
+test "there's no false cliff beside a hole" {
+  (x, y) = each((1, 2), (3, 2), (2, 1), (2, 3))
+  expect hillshade(plane_with_hole(0.25, 0.5), Cell { x, y }) == light_on_plane(0.25, 0.5)
+}
+
+test "in any light, a hole and the cells that it hides are purple, and no others" {
+  ground = plane_with_hole(each(-2.0, 0.0, 0.3), each(-2.0, 0.0, 0.3))
+  mast = Antenna { cell: Cell { x: 0, y: 2 }, height: 20.0 }
+  reach = Coverage(ground, Radio { frequency: 146.0, required: 60.0 }, [mast], 10.0)
+  expect reach.classes.count(class => class == :unknown) > 1
+
+  picture = draw(ground, reach)
+  for index, class in reach.classes {
+    pixel = picture.pixel(ground.grid.cell_at(index))
+    (red, green, blue) = (Int(pixel.red), Int(pixel.green), Int(pixel.blue))
+    expect (blue > red > green + 25) == (class == :unknown)
+  }
+}

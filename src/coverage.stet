@@ -17,12 +17,18 @@ pub fn Coverage.new(
   claim result.grid == terrain.grid
   claim every index, class in result.classes {
     receiver = Antenna { cell: terrain.grid.cell_at(index), height: receiver_height }
-    class == best_class(terrain, radio, transmitters, receiver)
+    class
+      == if terrain.is_hole(receiver.cell) {
+        :unknown
+      } else {
+        best_class(terrain, radio, transmitters, receiver)
+      }
   }
 
   grid = terrain.grid
   classes = parallel.filled_by(grid.cell_count(), index => {
     receiver = Antenna { cell: grid.cell_at(index), height: receiver_height }
+    if terrain.is_hole(receiver.cell) { return Class.unknown }
     best_class(terrain, radio, transmitters, receiver)
   })
 

@@ -25,3 +25,25 @@ test "each cell gets its best transmitter, in any order" {
 }
 
 test "nothing is covered without a transmitter" { expect beside_a_wall([]) == "bbbbbbbbb" }
+
+// The same row, with a hole in its sixth cell.
+fn past_a_hole(transmitters: [Antenna]) -> Text {
+  ground = Terrain.in_order(Grid { width: 9, height: 1 }, 100.0, x => match x {
+    3 => 30.0
+    5 => none
+    else => 0.0
+  })
+
+  Coverage(ground, microwave, transmitters, 10.0).classes.map(class => class.name[..1]).join("")
+}
+
+test "a hole is unknown with no transmitter, and even behind a wall" {
+  expect past_a_hole([]) == "bbbbbubbb"
+  expect past_a_hole([mast(0, 10.0)]) == "ccccbubbb"
+}
+
+test "unknown is better than blocked, and worse than partly obstructed" {
+  expect past_a_hole([mast(0, 10.0), mast(0, 51.0)]) == "ccccbuuuu"
+  expect past_a_hole([mast(0, 51.0), mast(0, 10.0)]) == "ccccbuuuu"
+  expect past_a_hole([mast(0, 51.0), mast(8, 0.0)]) == "ccccuuppc"
+}

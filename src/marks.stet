@@ -78,6 +78,7 @@ fn Area.squared_distance(self, cell: Cell) -> Int {
 }
 
 // Blocked links aren't drawn. They're most of the pairs in hill country, and would bury the others.
+// Nor are unknown ones.
 pub fn draw(edit image: Image, sites: [Site], hops: [Hop]) {
   for hop in hops {
     if hop.class == :clear { draw_line(edit image, hop, 0, _ => paper) }

@@ -32,6 +32,7 @@ test "only a partially obstructed link is dashed, and has a cross at its worst p
   expect link_pixels(:partial) == [warning, paper, warning]
   expect link_pixels(:clear) == [paper, paper, blank]
   expect link_pixels(:blocked) == [blank, blank, blank]
+  expect link_pixels(:unknown) == [blank, blank, blank]
 }
 
 test "a site and its whole number show even in a corner" {

@@ -13,7 +13,9 @@ pub fn terrain_summary(survey: Survey) -> Text {
 }
 
 pub fn coverage_summary(survey: Survey, coverage: Coverage) -> Text {
-  shares = [Class.clear, :partial, :blocked].map(class => {
+  var classes: List<Class> = [:clear, :partial, :blocked]
+  if survey.terrain.has_holes() { classes.push(:unknown) }
+  shares = classes.map(class => {
     share = F64(coverage.classes.count(each => each == class)) / F64(coverage.classes.size)
     "{(share * 100.0).to_fixed(1)}% {class.title}"
   })

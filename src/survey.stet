@@ -62,9 +62,14 @@ fn Survey.class_from(self, site: Site, cell: Cell) -> Class {
 pub fn Survey.coverage(self) -> Coverage {
   claim result.grid == @terrain.grid
 
-  // No transmitter gives a cell a better class than the map shows.
+  // A hole's own cell is unknown, even with no transmitter.
   claim every index, shown in result.classes {
-    every site in @sites {
+    if @terrain.is_hole(result.grid.cell_at(index)) { shown == :unknown }
+  }
+
+  // No transmitter gives any other cell a better class than the map shows.
+  claim every index, shown in result.classes {
+    @terrain.is_hole(result.grid.cell_at(index)) or every site in @sites {
       if site.role == :transmitter and @class_from(site, result.grid.cell_at(index)) returns class {
         class.rank <= shown.rank
       }
@@ -73,7 +78,7 @@ pub fn Survey.coverage(self) -> Coverage {
 
   // The map shows no coverage that a transmitter doesn't give.
   claim every index, shown in result.classes {
-    shown == :blocked or any site in @sites {
+    @terrain.is_hole(result.grid.cell_at(index)) or shown == :blocked or any site in @sites {
       site.role == :transmitter and @class_from(site, result.grid.cell_at(index)) == shown
     }
   }
