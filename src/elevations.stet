@@ -26,14 +26,21 @@ pub fn parse(bytes: [u8]) -> Elevations {
     cell_size: header.get(:cell_size).meters(),
   }
 
+  no_data = header.entries.get(:no_data).map(entry => NoData.of(entry.number))
   ground = Terrain.in_order(grid, cell_size, index => {
     word = words.next()
       else fail words.error("the file ends after {index} of its {size_text(grid)} heights")
-    parse_height(word) catch problem { fail words.error("{quoted(word)} {problem.message}") }
+    parse_height(word, no_data) catch problem {
+      fail words.error("{quoted(word)} {problem.message}")
+    }
   })
 
   if words.next() is some(word) {
     fail words.error("{quoted(word)} comes after the last of the {size_text(grid)} heights")
+  }
+
+  if ground.is_hole(ground.summit()) {
+    fail header.get(:no_data).error("equals every height, so the file is all holes")
   }
 
   Elevations { terrain: ground, frame }
@@ -46,10 +53,26 @@ table BadHeight | message: Str {
   out_of_range  | "isn't a height from -1,000 to 10,000 meters"
 }
 
-fn parse_height(word: [u8]) -> Altitude {
-  claim if succeeds { -1000.0 <= result <= 10_000.0 }
+// The number that marks a hole. Some tools round the largest float up as they write it, and then
+// no float holds it.
+type NoData = float(F64) | huge(decimal.Unbounded)
 
-  height = word.to_float() else fail BadHeight.not_a_number
+fn NoData.of(number: Str) -> NoData {
+  if number.to_float() is some(value) { return :float(value) }
+  :huge(decimal.Unbounded.read(number) else panic("a header has only numbers"))
+}
+
+// Returns none for a hole.
+fn parse_height(word: [u8], no_data: NoData?) -> Altitude? {
+  claim if succeeds and result is some(meters) { -1000.0 <= meters <= 10_000.0 }
+
+  height = word.to_float() else {
+    number = decimal.Unbounded.read(word.utf8_lossy()) else fail BadHeight.not_a_number
+    if no_data is some(:huge(mark)) and number == mark { return none }
+    fail BadHeight.out_of_range
+  }
+
+  if no_data is some(:float(mark)) and height == mark { return none }
   if not (lowest_height <= height <= highest_height) { fail BadHeight.out_of_range }
   height
 }
@@ -61,6 +84,7 @@ table Field | keys: Str {
   west      | "xllcorner or xllcenter"
   south     | "yllcorner or yllcenter"
   cell_size | "cellsize"
+  no_data   | "NODATA_value"
 }
 
 table field_of(key: Str) -> Field? {
@@ -69,6 +93,7 @@ table field_of(key: Str) -> Field? {
   "xllcorner" or "xllcenter" => :west
   "yllcorner" or "yllcenter" => :south
   "cellsize"                 => :cell_size
+  "nodata_value"             => :no_data
   else                       => none
 }
 

@@ -58,6 +58,8 @@ test "each mistake is refused with its line" {
     ("11", "1,5", `6: "1,5" isn't a number`),
     ("14", "-1000.1", `7: "-1000.1" isn't a height from -1,000 to 10,000 meters`),
     ("14", "10000.1", `7: "10000.1" isn't a height from -1,000 to 10,000 meters`),
+    ("14", "1e999", `7: "1e999" isn't a height from -1,000 to 10,000 meters`),
+    ("30\n", "30\nNODATA_value nan\n", `6: nodata_value's "nan" isn't a number`),
     (" 15", "\n\n", "7: the file ends after 5 of its 3 x 2 heights"),
     ("15\n", "15\n\n16", `9: "16" comes after the last of the 3 x 2 heights`),
   )
@@ -85,4 +87,32 @@ test "a damaged file is read, or refused at one of its lines" (at: u8, cut: u8, 
   _ = parse(bytes) catch e {
     expect 1 <= e.line <= 1 + bytes.count(byte => line_ends.has(byte))
   }
+}
+
+test "a height that equals NODATA_value as a number is a hole, however large it is" {
+  (mark, height) = each(
+    ("-9999", "-9999.0"),
+    ("-9.999e3", "-09999"),
+    ("0", "-0.0"),
+    ("500", "5E2"),
+    ("-3.4028234663852886e+38", "-340282346638528859811704183484516925440"),
+    ("-1.79769313486232e+308", "-17.9769313486232000E307"),
+    ("1e999999999999", "10e999999999998"),
+  )
+  ground = parse("NoData_Value {mark}\n{header}10 {height} 12 13 14 15").terrain
+  expect List.filled_by(6, index => ground.is_hole(ground.grid.cell_at(index)))
+    == [false, true, false, false, false, false]
+}
+
+test "a height that's only like NODATA_value is no hole" {
+  (mark, height) =
+    each(("-9999", "-9999.001"), ("-9999", "9e9"), ("1e999", "2e999"), ("1e999", "-1e999"))
+  expect refusal("{header}NODATA_value {mark}\n10 {height} 12 13 14 15")
+    == "7: \"{height}\" isn't a height from -1,000 to 10,000 meters"
+}
+
+test "a file that's all holes is refused, but one height is enough" {
+  holes = "{header}NODATA_value 7\n7 7 7 7 7"
+  expect refusal("{holes} 7") == "6: nodata_value equals every height, so the file is all holes"
+  expect refusal("{holes} -1000") == "accepted"
 }

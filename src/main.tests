@@ -470,6 +470,7 @@ test "a site that's given in coordinates stands in the cell that holds them" wit
     xllcenter 500000
     yllcenter 4100000
     cellsize 100
+    NODATA_value -9999
     240 231 226 221 210
     228 222 219 228 207
     215 214 211 209 204
@@ -503,4 +504,96 @@ test "a site that's given in coordinates stands in the cell that holds them" wit
 test "a point that's off the map is refused, with its site" with scenarios {
   message = `--receiver "Far,1090E,2000N,5": that point is off the elevation file's map`
   expect_refusal(small_file, "-r Far,1090E,2000N,5", message)
+}
+
+test "a link across a hole is unknown, unless known ground blocks it" with scenarios {
+  file = """
+    ncols 9
+    nrows 1
+    xllcorner 0
+    yllcorner 0
+    cellsize 200
+    NODATA_value -9999
+    100 110 80 -9999.0 85 -9999 131 -9999 70
+
+    """
+  expected = """
+    Terrain: 9 x 1 cells of 200 m, highest at 6,0 (131.0 m)
+    Coverage at 10 m above the ground: 22.2% clear, 0.0% partially obstructed, 22.2% blocked, 55.6% unknown
+
+    #  Site    Role         Cell   Ground  Antenna
+    1  Knob    transmitter  0,0   100.0 m   21.5 m
+    2  Near    receiver     2,0    80.0 m   30.0 m
+    3  Over    receiver     4,0    85.0 m    2.0 m
+    4  Behind  receiver     8,0    70.0 m    5.5 m
+
+    Links at 915 MHz, which need 60% of the first Fresnel zone:
+    From  To       Length  Class    Worst cell       At      Gap   Zone  Clearance
+    Knob  Near    0.40 km  clear    1,0         0.20 km    5.7 m  5.7 m     100.4%
+    Knob  Over    0.80 km  unknown
+    Knob  Behind  1.60 km  blocked  6,0         1.20 km  -44.0 m  9.9 m    -444.1%
+    Near  Over    0.40 km  unknown
+    Near  Behind  1.20 km  blocked  6,0         0.80 km  -44.0 m  9.3 m    -471.0%
+    Over  Behind  0.80 km  blocked  6,0         0.40 km  -49.8 m  8.1 m    -614.7%
+
+    """
+  sites = "-t Knob,0,0,21.5 -r Near,2,0,30 -r Over,4,0,2 -r Behind,8,0,5.5"
+  expect_file_report(file, "-f 915 {sites}", expected)
+}
+
+test "a slanting link is unknown if a hole has any share in its ground" with scenarios {
+  file = """
+    ncols 5
+    nrows 3
+    xllcorner 0
+    yllcorner 0
+    cellsize 110
+    NODATA_value 32767
+    52 50 50 50 50
+    50 32767 50 50 50
+    50 50 50 50 50
+
+    """
+  expected = """
+    Terrain: 5 x 3 cells of 110 m, highest at 0,0 (52.0 m)
+    Coverage at 3 m above the ground: 53.3% clear, 40.0% partially obstructed, 0.0% blocked, 6.7% unknown
+
+    #  Site   Role         Cell  Ground  Antenna
+    1  West   transmitter  0,0   52.0 m   30.5 m
+    2  East   transmitter  4,2   50.0 m    3.0 m
+    3  Top    receiver     4,0   50.0 m   13.0 m
+    4  Slant  receiver     3,1   50.0 m   11.0 m
+    5  South  receiver     0,2   50.0 m    9.0 m
+
+    Links at 146 MHz, which need 60% of the first Fresnel zone:
+    From   To      Length  Class                 Worst cell       At     Gap    Zone  Clearance
+    West   East   0.49 km  unknown
+    West   Top    0.44 km  clear                 3,0         0.31 km  18.6 m  13.6 m     136.7%
+    West   Slant  0.35 km  unknown
+    West   South  0.22 km  clear                 0,2         0.17 km  14.1 m   8.8 m     160.9%
+    East   Top    0.22 km  partially obstructed  4,2         0.04 km   4.9 m   8.3 m      58.7%
+    East   Slant  0.16 km  clear                 4,2         0.03 km   4.7 m   7.3 m      64.2%
+    East   South  0.44 km  partially obstructed  3,2         0.11 km   4.5 m  13.0 m      34.5%
+    Top    Slant  0.16 km  clear                 3,1         0.08 km  11.9 m   8.9 m     133.8%
+    Top    South  0.49 km  unknown
+    Slant  South  0.35 km  unknown
+
+    """
+  sites = "-t West,0,0,30.5 -t East,4,2,3 -r Top,4,0,13 -r Slant,3,1,11 -r South,0,2,9"
+  expect_file_report(file, "-f 146 --receiver-height 3 {sites}", expected)
+}
+
+test "a site on a hole is refused by name" with scenarios {
+  file = "{small_header}NODATA_value -9999\n10 11 12\n13 -9999 15\n"
+  pond = each("Pond,1045E,2015N,5", "Pond,1,1,5")
+  message = "--receiver \"{pond}\": the elevation file has no height for that cell"
+  expect_refusal(file, "-t Knob,0,0,20 -r {pond}", message)
+}
+
+test "one hole is enough for a fourth share, even if that rounds to nothing" with scenarios {
+  header = "ncols 50\nnrows 50\nxllcorner 0\nyllcorner 0\ncellsize 30\nNODATA_value 9\n"
+  with_tool(() => {
+    write_file("hills.asc", "{header}9{" 0".repeat(2499)}")
+    expect run_command("{on_file} -f 915").stdout.ends_with(" 100.0% blocked, 0.0% unknown\n")
+  })
 }

@@ -15,6 +15,7 @@ pub table Problem | message: Str {
   bad_point       | "coordinates need a number that ends in E, and then one that ends in N"
   point_off_map   | "that point is off the elevation file's map"
   no_file         | "coordinates in E and N need --elevations"
+  on_hole         | "the elevation file has no height for that cell"
   bad_height      | "the antenna's height has to be from 0 to 100,000 meters"
   name_taken      | "another site has that name"
 }
@@ -36,6 +37,10 @@ pub fn parse_all(
 
   claim if succeeds {
     every site in result { grid.has(site.antenna.cell) }
+  }
+
+  claim if succeeds and file is some(source) {
+    every site in result { not source.terrain.is_hole(site.antenna.cell) }
   }
 
   claim if succeeds {
@@ -68,6 +73,8 @@ fn parse(text: Str, role: Role, grid: Grid, file: read Elevations? = none) -> Si
 
   is_point = [x, y].any(field => field.ends_with("E") or field.ends_with("N"))
   cell = if is_point { parse_point(x, y, grid, file) } else { parse_cell(x, y, grid) }
+  if file is some(source) and source.terrain.is_hole(cell) { fail Problem.on_hole }
+
   meters = height.to_float() else fail Problem.bad_height
   antenna = Antenna { cell, height: Height.of(meters) else fail Problem.bad_height }
   Site { name, role, antenna }
