@@ -383,14 +383,16 @@ pub fn Link.class(self, required: Percent) -> Class {
       continue
     }
 
-    // Most blocked links are blocked at a cell, which is quicker to test than a whole span.
+    // Most blocked links are blocked at a cell, whose gap is quicker to test than a whole span.
     from = @place(index)
-    if index > 0 and @clearance(from) <= 0.0 { return :blocked }
+    if index > 0 and @gap(from) <= 0.0 { return :blocked }
 
     if previous is some(to) {
       clearance = @clearance(@worst_place(index, Span { from, to }))
       if clearance <= 0.0 { return :blocked }
       if clearance < required { is_partial = true }
+    } else if index > 0 and @clearance(from) <= 0.0 {
+      return :blocked
     }
 
     previous = from
