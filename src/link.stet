@@ -204,6 +204,7 @@ fn Link.clearance(self, place: Place) -> Clearance {
   proved require @can_test(place)
   claim never panics
   claim result.is_finite()
+  claim if @gap(place) <= 0.0 { result <= 0.0 }
 
   proof a_clearance_is_finite(@wavelength, @length, place)
   100.0 * @gap(place) / @zone_radius(place)
