@@ -469,3 +469,38 @@ pub proof fn asking_for_less_is_never_worse(link: Link, lower: Percent, higher: 
     lenient.rank >= strict.rank
   }
 }
+
+pub proof fn no_link_is_open_across_a_hole(
+  link: Link,
+  required: Percent,
+  step: Coordinate,
+  cell: Cell,
+) {
+  require step <= link.profile.steps(), link.profile.has_share(cell, step)
+  require link.terrain.grid.has(cell), link.terrain.is_hole(cell)
+  claim if link.class(required) returns class { class == :unknown or class == :blocked }
+
+  profile.only_a_crossings_cells_have_a_share(link.profile, step, cell)
+}
+
+pub proof fn filling_the_holes_keeps_the_class(
+  ground: Terrain,
+  filled: Terrain,
+  from: Antenna,
+  to: Antenna,
+  radio: Radio,
+) {
+  require filled.agrees_with(ground), ground.grid.has(from.cell), ground.grid.has(to.cell)
+  require not ground.is_hole(from.cell), not ground.is_hole(to.cell)
+  claim if Link(ground, from, to, radio.frequency) returns link
+      and Link(filled, from, to, radio.frequency) returns refilled
+      and link.class(radio.required) returns class
+      and refilled.class(radio.required) returns new_class {
+    class == :unknown or new_class == class
+  }
+
+  known_ground_stays(
+    Link(ground, from, to, radio.frequency),
+    Link(filled, from, to, radio.frequency),
+  )
+}

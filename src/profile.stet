@@ -102,3 +102,44 @@ pub proof fn stays_on_the_map(profile: Profile, grid: Grid, step: Coordinate) {
   require grid.has(profile.from), grid.has(profile.to), step <= profile.steps(), profile.steps() > 0
   claim grid.has(profile.crossing(step).cell) and grid.has(profile.crossing(step).beside)
 }
+
+// A cell has a share in the ground's height at a step if the line is then less than a whole cell
+// from its center, both across and down.
+pub spec fn Profile.has_share(self, cell: Cell, step: Coordinate) -> Bool {
+  east = (cell.x - @from.x) * @steps() - (@to.x - @from.x) * step
+  south = (cell.y - @from.y) * @steps() - (@to.y - @from.y) * step
+  east.abs() < @steps() and south.abs() < @steps()
+}
+
+pub proof fn only_a_crossings_cells_have_a_share(profile: Profile, step: Coordinate, cell: Cell) {
+  require step <= profile.steps(), profile.steps() > 0
+
+  spec crossing = profile.crossing(step)
+  claim profile.has_share(cell, step) == (cell == crossing.cell or cell == crossing.beside)
+
+  spec steps = profile.steps()
+  is_within_a_cell(profile.from.x, profile.to.x, step, steps, cell.x)
+  is_within_a_cell(profile.from.y, profile.to.y, step, steps, cell.y)
+}
+
+// Along one axis, only the nearest cell and the one that the line leans to are within a cell of it.
+proof fn is_within_a_cell(
+  from: Coordinate,
+  to: Coordinate,
+  step: Coordinate,
+  steps: Coordinate,
+  at: Coordinate,
+) {
+  require step <= steps, steps > 0
+
+  spec near = nearest(from, to, step, steps)
+  spec lean = from * (steps - step) + to * step - near * steps
+  claim (((at - from) * steps - (to - from) * step).abs() < steps)
+    == (at == near or at == near + lean.sign())
+  claim if (to - from).abs() == steps { lean == 0 }
+
+  prove if to - from == steps { lean == (from + step - near) * steps }
+  prove if from - to == steps { lean == (from - step - near) * steps }
+  prove if to - from == steps { near == from + step }
+  prove if from - to == steps { near == from - step }
+}

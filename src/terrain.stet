@@ -55,6 +55,15 @@ pub fn Terrain.height(self, cell: Cell) -> F64 {
   @heights[@grid.index_of(cell)]
 }
 
+// This has the same cells as `other`, and the same height in each that isn't one of its holes.
+pub spec fn Terrain.agrees_with(self, other: Terrain) -> Bool {
+  @grid == other.grid and identical(@cell_size, other.cell_size) and every cell: Cell {
+    if @grid.has(cell) and not other.is_hole(cell) {
+      not @is_hole(cell) and identical(@height(cell), other.height(cell))
+    }
+  }
+}
+
 // If several cells are equally high, this is the first of them, row by row. It's only a hole if
 // they all are.
 pub fn Terrain.summit(self) -> Cell {

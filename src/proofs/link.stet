@@ -1,4 +1,4 @@
-// Facts about rounding that link.stet's claims rest on.
+// Facts about rounding and holes that link.stet's claims rest on.
 part of link
 
 proof fn is_at_least_its_longer_side(squared: Int, side: Coordinate, cell_size: Length) {
@@ -82,4 +82,52 @@ proof fn a_clearance_is_finite(wavelength: F64, length: F64, place: Place) {
   spec product = (length / 2.0 + place.offset) * (length / 2.0 - place.offset)
   spec gap = place.headroom - bulge_rate * product
   claim (100.0 * gap / (wavelength / length * product).sqrt()).is_finite()
+}
+
+// The same link, over ground that differs at most where the first one's has holes.
+spec fn Link.is_filled_as(self, filled: Link) -> Bool {
+  filled.terrain.grid == @terrain.grid
+    and filled.profile == @profile
+    and identical(filled.length, @length)
+    and identical(filled.start_height, @start_height)
+    and identical(filled.end_height, @end_height)
+    and identical(filled.start_altitude, @start_altitude)
+    and identical(filled.end_altitude, @end_altitude)
+    and identical(filled.wavelength, @wavelength)
+    and filled.terrain.agrees_with(@terrain)
+}
+
+proof fn a_known_place_stays(link: Link, filled: Link, step: Coordinate) {
+  require link.is_filled_as(filled), 0 < link.span_count(), step <= link.span_count()
+  require link.is_known(step)
+  claim filled.is_known(step) and identical(filled.place(step), link.place(step))
+
+  profile.stays_on_the_map(link.profile, link.terrain.grid, step)
+}
+
+proof fn a_known_span_stays(link: Link, filled: Link, index: Coordinate) {
+  require link.is_filled_as(filled), index < link.span_count(), link.is_span_known(index)
+  claim filled.is_span_known(index) and filled.span_clearance(index) == link.span_clearance(index)
+
+  a_known_place_stays(link, filled, index)
+  a_known_place_stays(link, filled, index + 1)
+}
+
+proof fn known_ground_stays(link: Link, filled: Link) {
+  require link.is_filled_as(filled)
+  claim every step in 0..link.span_count() {
+    if link.is_known(step) {
+      filled.is_known(step) and identical(filled.place(step), link.place(step))
+    }
+  } by {
+    if link.is_known(step) { a_known_place_stays(link, filled, step) }
+  }
+
+  claim every index in 0..link.span_count() {
+    if link.is_span_known(index) {
+      filled.is_span_known(index) and filled.span_clearance(index) == link.span_clearance(index)
+    }
+  } by {
+    if link.is_span_known(index) { a_known_span_stays(link, filled, index) }
+  }
 }
