@@ -144,6 +144,15 @@ fn run(options: Options) {
   claim before image.Image.to_ppm(_) { options.no_marks or marks.draw called }
   claim if options.no_marks { marks.draw never called }
 
+  // With an elevation file, the map is only saved once its path is known to lead somewhere else.
+  claim before io.save_or_print(saved, _) {
+    if options.elevations is some(file) {
+      any io.is_same_file(first, second) returned false {
+        identical(saved, some(first)) and identical(second, file.path())
+      }
+    }
+  }
+
   // The table is never printed without its map.
   claim before print_report(_, _) { io.save_or_print returned _ }
 

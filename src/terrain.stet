@@ -67,6 +67,13 @@ pub spec fn Terrain.agrees_with(self, other: Terrain) -> Bool {
 // If several cells are equally high, this is the first of them, row by row. It's only a hole if
 // they all are.
 pub fn Terrain.summit(self) -> Cell {
+  claim @grid.has(result)
+  claim every cell: Cell {
+    if @grid.has(cell) and not @is_hole(cell) {
+      not @is_hole(result) and @height(cell) <= @height(result)
+    }
+  }
+
   @grid.cell_at(@heights.find_max_by(height => height) else panic("a grid has at least one cell"))
 }
 
