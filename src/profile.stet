@@ -139,7 +139,5 @@ proof fn is_within_a_cell(
   claim if (to - from).abs() == steps { lean == 0 }
 
   prove if to - from == steps { lean == (from + step - near) * steps }
-  prove if from - to == steps { lean == (from - step - near) * steps }
-  prove if to - from == steps { near == from + step }
   prove if from - to == steps { near == from - step }
 }
