@@ -1,6 +1,6 @@
 # Ridge Radio Coverage Mapper
 
-Shows where a repeater on a ridge will reach, and which hops only look clear. It generates hills from a seed, traces a profile from each transmitter to every cell, and tests the ground against the first Fresnel zone. It writes a PPM map, and prints a table of the links between sites.
+Shows where a repeater on a ridge will reach, and which hops only look clear. It reads real ground from an elevation file or generates hills from a seed, traces a profile from each transmitter to every cell, and tests the ground against the first Fresnel zone. It writes a PPM map, and prints a table of the links between sites.
 
 ## Running it
 `stet build` writes the program to tmp/main. A site is `NAME,X,Y,HEIGHT`, with X and Y in cells from the top left, counting from 0, and the antenna's height in meters above the ground. `-t` is a transmitter, `-r` a receiver station, and `-f` the frequency in MHz.
@@ -31,9 +31,10 @@ The whole path is tested, and a link's clearance is the least anywhere on it, to
 |-|-|-|-|
 | clear | at least `--clearance`, 60% by default | green | a white line |
 | partially obstructed | above 0, but less than that | amber | red dashes, with a cross at the worst point |
+| unknown | none, since it crosses a hole in the elevation file | purple | not drawn |
 | blocked | 0 or less | gray | not drawn |
 
-The map has a pixel for each cell, and shows the best class from any transmitter for an antenna of `--receiver-height`. Transmitters are triangles and receivers are dots, numbered as in the table wherever there's room for the number. A site's mark covers the cross of a worst point in its cell. `--no-marks` leaves the sites and links off.
+The map has a pixel for each cell, and shows the best class from any transmitter, in that order, for an antenna of `--receiver-height`. Transmitters are triangles and receivers are dots, numbered as in the table wherever there's room for the number. A site's mark covers the cross of a worst point in its cell. `--no-marks` leaves the sites and links off.
 
 To look for a site, draw the terrain alone. The first line of output names the highest cell. `--help` lists all the terrain settings.
 
@@ -41,38 +42,89 @@ To look for a site, draw the terrain alone. The first line of output names the h
 
 To pipe the map to another program, use `-o /dev/stdout`. Whenever the map goes where standard output does, the report is printed on standard error instead.
 
-It exits with 2 for a bad option or site, with 1 if it can't write, and with 102 if the map is too large for memory. On four cores and the default hills, one transmitter takes under a second at 640 x 480, about 5 seconds at 2,000 x 2,000, and about 15 seconds and 240 MB at 4,000 x 4,000. Open ground is slower, since a path that isn't blocked is traced to its end: with nothing blocked, 2,000 x 2,000 takes about 30 seconds.
+It exits with 2 for a bad option, site or elevation file, and then writes no map. It exits with 1 if it can't read or write, and with 102 if the map is too large for memory. On four cores and the default hills, one transmitter takes under a second at 640 x 480, about 5 seconds at 2,000 x 2,000, and about 15 seconds and 240 MB at 4,000 x 4,000. Open ground is slower, since a path that isn't blocked is traced to its end: with nothing blocked, 2,000 x 2,000 takes about 30 seconds. Reading a file of 3,600 x 3,600 heights takes about a second, and 200 MB.
 
 The model is geometry alone, over an earth of 4/3 its real radius. It has no trees, buildings or signal strength.
 
+## Real ground
+`--elevations` reads the ESRI ASCII grid that mapping tools export. Here is a small one, hills.asc:
+
+```
+ncols 6
+nrows 4
+xllcorner 499950
+yllcorner 4099950
+cellsize 100
+NODATA_value -9999
+240 231 226 221 210 204
+232 226 222 219 212 206
+228 222 -9999 214 207 203
+215 214 211 209 204 201
+```
+
+    tmp/main -o real.ppm -f 915 --elevations hills.asc -t Knob,0,0,12 -r School,500350E,4100050N,8 -r Farm,3,3,6
+
+```
+Terrain: 6 x 4 cells of 100 m, highest at 0,0 (240.0 m)
+Coverage at 10 m above the ground: 75.0% clear, 0.0% partially obstructed, 0.0% blocked, 25.0% unknown
+
+#  Site    Role         Cell   Ground  Antenna
+1  Knob    transmitter  0,0   240.0 m   12.0 m
+2  School  receiver     4,2   207.0 m    8.0 m
+3  Farm    receiver     3,3   209.0 m    6.0 m
+
+Links at 915 MHz, which need 60% of the first Fresnel zone:
+From    To       Length  Class    Worst cell       At    Gap   Zone  Clearance
+Knob    School  0.45 km  clear    3,2         0.34 km  7.7 m  5.2 m     147.8%
+Knob    Farm    0.42 km  unknown
+School  Farm    0.14 km  clear    3,3         0.08 km  6.9 m  3.4 m     203.5%
+```
+
+The header has a key and a number on each line, in any order and letter case. `xllcorner` and `yllcorner` give the grid's south-west corner, or `xllcenter` and `yllcenter` the center of the cell there. `NODATA_value` is optional. Exactly `ncols` x `nrows` heights follow, north row first and west to east, from -1,000 to 10,000. **Everything is in meters,** so convert a grid that's in degrees first, for example to UTM. A malformed file is refused, with its line and what's wrong.
+
+The file sets the map's size and cell size, so `--width`, `--height`, `--cell-size` and the hills' settings are refused with it. So is a map that would overwrite it.
+
+A site may be given by its cell, or in the file's coordinates, as School is. It then stands at the center of the cell that holds that point. A point on a border belongs to the cell east or north of it.
+
+A height that equals `NODATA_value` is a **hole**, and nothing is guessed about it. Where a path passes a cell, its ground is unknown if a hole has any share in the height there, and so is the ground on to the next such place on each side. A link is still blocked if known ground reaches its sight line, and its worst point is then the worst on known ground. Otherwise a link with any unknown ground is **unknown**. A hole's own cell is always unknown, and a site can't stand on one. The coverage line has its fourth share only if the file has a hole.
+
 ## What's proved
-Working out a link's class and worst point always ends, never panics, and gives a finite clearance, for any two antennas on the map. The rest holds for every call that returns.
+Working out a link's class and worst point always ends, never panics, and gives a finite clearance, for any two antennas on the map that aren't on holes. The rest holds for every call that returns.
 
 **Profiles**
 - A profile runs from the transmitter's cell to the target's, and each cell is next to the one before it. It stays within half a cell of the straight line, has the same cells from either end, and offers a point to test at every cell between them.
 
 **Links**
 - A link starts from its two antennas' cells and heights, the distance between them and its frequency's wavelength. The places where it passes its cells are evenly spaced along it, to within 5 mm.
-- The points that are tested are the one at each cell between a link's ends, and the one that's found to be worst in each piece of the path from a cell to the next. That one lies in its piece, and is at least a centimeter from both antennas. In a piece that ends at an antenna, it's no better than the point a centimeter from that antenna.
-- Given those points' clearances, a link is blocked exactly when one is 0 or less, and partially obstructed exactly when all are above 0 and one is under the required percentage.
-- A link with less clearance never gets a better class than one with more, and requiring less never makes a link's class worse.
+- The points that are tested are the one at each cell between a link's ends, and the one that's found to be worst in each piece of the path from a cell to the next, wherever the ground is known. That one lies in its piece, and is at least a centimeter from both antennas. In a piece that ends at an antenna, it's no better than the point a centimeter from that antenna.
+- Given those points' clearances, a link is blocked exactly when one is 0 or less. Otherwise it's unknown exactly when some of its ground is, and else partially obstructed exactly when one is under the required percentage.
+- A link with less clearance never gets a better class than one with more, leaving out unknown links, which have none. Requiring less never makes a link's class worse.
 - The worst point is one of those points, none has less clearance, and it agrees with the link's class.
 
+**Holes**
+- No link is clear or partially obstructed if, where it passes one of its cells, it's less than a cell from a hole's center both across and down.
+- Whatever heights fill the holes, a link that isn't unknown keeps its class.
+- The highest cell is no hole unless they all are, and no cell is higher.
+
 **The table and the map**
-- The sites are all on the map and have different names, and the transmitters come first.
+- The sites are all on the map, off its holes, and have different names, and the transmitters come first.
 - The table's list of links has each pair of sites once. Each has the class, length and worst point of the link between those two antennas, at the frequency and percentage that the options give.
-- Each cell's coverage is the best class that any transmitter's link gives it, by the same test, for an antenna of `--receiver-height`. So a station of that height never has a worse class on the map than a transmitter's link to it has in the table. Requiring less clearance never makes a cell worse.
-- The encoded PPM is its header and then exactly width x height x 3 bytes, for the width and height that the options give.
+- A hole's cell is unknown. Each other cell's coverage is the best class that any transmitter's link gives it, by the same test, for an antenna of `--receiver-height`. So a station of that height never has a worse class on the map than a transmitter's link to it has in the table. Requiring less clearance never makes a cell worse.
+- The encoded PPM is its header and then exactly width x height x 3 bytes, for the width and height that the options or the elevation file give.
+- With an elevation file, the map is only saved after the system has said that its path leads to a different file.
 - The marks' drawing is run before the map is encoded, unless `--no-marks` is given, and then it isn't run. The report is printed only once the map has been written.
 
 ## What's only tested
 - That the point that's found in a piece is the worst in all of it, and so that no ground between two cells is missed. It's compared with a plain search of the whole path, with cells from 0.1 m to 1,000 km, and a level hop is compared across cell sizes, over as many as 30,000 cells.
 - The clearance itself: the ground's height under the line, the earth's bulge and the zone's radius. They're compared with handbook values and with a plain version.
 - That a link has the same class and clearance from either end.
+- That ground is unknown only where a hole has a share in it. It's compared with a plain version.
+- Reading an elevation file: its header, its heights, which of them are holes, and each refusal. Also the cell that holds a site's coordinates, and that generated heights give the same report and map from a file.
+- That the elevation file is unchanged when the map or the report would go to it by a link, another path or a descriptor.
 - The worst point's distance, gap, zone and cell.
 - That the sites come from `-t` and `-r` as given, and that the coverage and links that are proved above are the ones that get drawn and printed.
 - The terrain, reading the options and each site's text, the printed table, the map's colors, what the marks look like and where they go, the PPM header's text, and that the encoded bytes are what's saved or piped, with none of the report.
-- The two examples above, which test/readme.sh runs as they're written here.
+- The three examples above, which test/readme.sh runs as they're written here.
 
 ## What's checked at run time
-- That each cell's ground has a height within 1,000 km of 0, as the terrain is made. The proof that a clearance is finite starts from that.
+- That each cell's ground, unless it's a hole, has a height within 1,000 km of 0, as the terrain is made. The proof that a clearance is finite starts from that.

@@ -1,5 +1,5 @@
 #!/bin/sh
-# Runs README.md's two examples, as they're written there, through the built program, $PROGRAM.
+# Runs README.md's three examples, as they're written there, through the built program, $PROGRAM.
 set -eu
 readme="$(dirname "$0")/../README.md"
 
@@ -18,12 +18,23 @@ expect_picture() {
   [ "$body" -eq $(($2 * $3 * 3)) ] || { echo "$1: $body bytes"; exit 1; }
 }
 
-# The first example prints the fenced block.
+# Takes a fenced block's number, and prints it.
+block() {
+  awk -v number="$1" '/^```/ { fences++; next } fences == 2 * number - 1' "$readme"
+}
+
+# The first example prints the first block.
 run_example 1
-awk '/^```/ { fences++; next } fences == 1' "$readme" | diff - out
+block 1 | diff - out
 expect_picture map.ppm 640 480
 
 # The second draws the terrain alone, and begins by naming its highest cell.
 run_example 2
 head -n 1 out | grep -E '^Terrain: 800 x 600 cells of 50 m, highest at [0-9]+,[0-9]+ '
 expect_picture hills.ppm 800 600
+
+# The third reads the second block, and prints the third.
+block 2 > hills.asc
+run_example 3
+block 3 | diff - out
+expect_picture real.ppm 6 4
