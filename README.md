@@ -102,7 +102,7 @@ Working out a link's class and worst point always ends, never panics, and gives 
 - The worst point is one of those points, none has less clearance, and it agrees with the link's class.
 
 **Holes**
-- No link is clear or partially obstructed if, where it passes one of its cells, it's less than a cell from a hole's center both across and down.
+- No link is clear or partially obstructed if, where it passes one of its cells, it's less than a cell from a hole's center both across and down. Nothing else makes its ground unknown.
 - Whatever heights fill the holes, a link that isn't unknown keeps its class.
 - The highest cell is no hole unless they all are, and no cell is higher.
 
@@ -118,7 +118,6 @@ Working out a link's class and worst point always ends, never panics, and gives 
 - That the point that's found in a piece is the worst in all of it, and so that no ground between two cells is missed. It's compared with a plain search of the whole path, with cells from 0.1 m to 1,000 km, and a level hop is compared across cell sizes, over as many as 30,000 cells.
 - The clearance itself: the ground's height under the line, the earth's bulge and the zone's radius. They're compared with handbook values and with a plain version.
 - That a link has the same class and clearance from either end.
-- That ground is unknown only where a hole has a share in it. It's compared with a plain version.
 - Reading an elevation file: its header, its heights, which of them are holes, and each refusal. Also the cell that holds a site's coordinates, and that generated heights give the same report and map from a file.
 - That the elevation file is unchanged when the map or the report would go to it by a link, another path or a descriptor.
 - The worst point's distance, gap, zone and cell.

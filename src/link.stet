@@ -483,6 +483,21 @@ pub proof fn no_link_is_open_across_a_hole(
   profile.only_a_crossings_cells_have_a_share(link.profile, step, cell)
 }
 
+// So the claims about known ground cover all of a path that no hole has a share in.
+pub proof fn only_a_hole_makes_ground_unknown(link: Link, step: Coordinate) {
+  require step <= link.profile.steps(), not link.is_known(step)
+  claim any cell: Cell {
+    link.terrain.grid.has(cell)
+      and link.terrain.is_hole(cell)
+      and link.profile.has_share(cell, step)
+  }
+
+  spec crossing = link.profile.crossing(step)
+  profile.stays_on_the_map(link.profile, link.terrain.grid, step)
+  profile.only_a_crossings_cells_have_a_share(link.profile, step, crossing.cell)
+  profile.only_a_crossings_cells_have_a_share(link.profile, step, crossing.beside)
+}
+
 pub proof fn filling_the_holes_keeps_the_class(
   ground: Terrain,
   filled: Terrain,
