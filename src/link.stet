@@ -495,7 +495,6 @@ pub proof fn only_a_hole_makes_ground_unknown(link: Link, step: Coordinate) {
   spec crossing = link.profile.crossing(step)
   profile.stays_on_the_map(link.profile, link.terrain.grid, step)
   profile.only_a_crossings_cells_have_a_share(link.profile, step, crossing.cell)
-  profile.only_a_crossings_cells_have_a_share(link.profile, step, crossing.beside)
 }
 
 pub proof fn filling_the_holes_keeps_the_class(
