@@ -1,8 +1,7 @@
 # Notes
 
 ## Open questions
-- How exactly does a height have to equal `NODATA_value`? They're compared as 64-bit floats, to about 16 digits, since tools write one value to different lengths. Numbers that are too large for a float are compared exactly. `nan` isn't a number, so a file that marks its holes that way is refused.
-- Does rule 12 cover the shell's redirections? A run whose standard output leads to the elevation file, as with `>> hills.asc`, is refused. Standard error isn't checked, since the refusal would itself go there. And `> hills.asc` empties the file before the program starts.
+- What should `--masts` print for a blocked link that also crosses a hole? A mast can lift it over the known ground, but it's then unknown, and never clear (rule 9). A printed height has to make its link clear (rule 13), so the link has its row, with `none` for both ends. That looks the same as a link that 100,000 m wouldn't fix.
 
 ## Rules that must always hold
 1. A profile runs from the transmitter's cell to the target's cell, and each cell is next to the one before it.
@@ -17,6 +16,8 @@
 10. Whatever heights fill the holes, a link that isn't unknown keeps its class.
 11. Every rule for generated hills holds on a file's ground, and the same heights give the same answers.
 12. The elevation file is never changed.
+13. If a site is given the height that `--masts` prints for it, that link is clear. With a tenth of a meter less, it isn't.
+14. Asking for masts changes nothing in the map or in the rest of the report.
 
 ## Other rules
 - The spec's "lower clearance percentage" is a path's own clearance.
@@ -35,8 +36,11 @@
 - The map replaces any file of that name but the elevation file, and is written before the table. If it can't be, nothing is printed.
 - An elevation file's header gives each key once, and a corner or a center for each axis, but not both. Any other key is refused. Blank lines and a byte-order mark are skipped, and a line may end with LF, CR LF or CR.
 - `ncols` and `nrows` may be written as any whole number, such as `6.0` or `1e3`.
+- A height is compared with `NODATA_value` as a 64-bit float, to about 16 digits, or exactly if it's too large for one. `NODATA_value nan` is refused.
+- A run whose standard output leads to the elevation file, as with `>> hills.asc`, is refused. What else the shell's redirections do to that file is the user's affair.
 - Without `NODATA_value`, nothing is a hole, so -9999 is refused as too low.
 - A setting of the generated hills is refused with a file even if it's given its default value.
 - A site's coordinates end in a capital E and N, in that order. Borders are found from the decimals as they're written, with no rounding, except that a number too near 0 for a float is 0. The map's west and south edges are on it, and its east and north edges aren't.
 - The highest cell is never a hole. Beside a hole, a cell is shaded as at the map's edge, and a hole is shaded as level ground.
 - The map's ground gets paler from sea level up, or from its lowest cell if that's below the sea.
+- `--masts` has a row for each blocked or partially obstructed link, and none for an unknown one. Each figure is for that link alone, so a site may have a different one in each row.
