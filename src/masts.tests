@@ -1,0 +1,113 @@
+import ./grid { Cell, Grid }
+import ./link { Megahertz, Radio }
+import ./terrain { Percent, Terrain }
+
+test "the search rounds up to a tenth, from the ground to the limit" {
+  (needed, tenths) = each((0.0, 0), (0.01, 1), (0.3, 3), (20.81, 209), (100_000.0, 1_000_000))
+  expect least_height(height => height >= needed) == tenths
+}
+
+test "no height over the limit is advised" {
+  expect least_height(height => height > 100_000.0) is none
+}
+
+// In a list of heights, this stands for a hole.
+const nodata = -9999.0
+
+// Returns a single row of cells, with a site at each end.
+fn strip(heights: [F64], cell_size: F64, from: Height, to: Height, radio: Radio) -> Survey {
+  ground = Terrain.in_order(Grid { width: heights.size, height: 1 }, cell_size, index => {
+    if heights[index] == nodata { none } else { heights[index] }
+  })
+
+  sites = [station("a", 0, from), station("b", heights.size - 1, to)]
+  Survey { terrain: ground, radio, sites, receiver_height: 10.0 }
+}
+
+fn station(name: Text, x: Int, height: Height) -> Site {
+  Site { name, role: :receiver, antenna: Antenna { cell: Cell { x, y: 0 }, height } }
+}
+
+fn figures(area: Survey) -> List<(Tenths?, Tenths?)> {
+  advise_all(area, area.hops()).map(advice => (advice.from_height, advice.to_height))
+}
+
+// The wavelength is 1 m.
+const one_meter = Radio { frequency: 299.792458, required: 60.0 }
+
+test "a hill in the middle takes twice its shortfall at either end" {
+  // The zone's radius is 10 m at the hill, and the bulge is 2 mm. So the sight line has to pass at
+  // 31.002 m, where it's now at 20.
+  expect figures(strip([0.0, 25.0, 0.0], 200.0, 15.0, 25.0, one_meter)) == [(371, 471)]
+}
+
+test "a clear or unknown link gets no advice" {
+  expect figures(strip([0.0, each(0.0, nodata), 0.0], 200.0, 20.0, 20.0, one_meter)).is_empty()
+}
+
+test "no mast clears a blocked link that crosses a hole" {
+  expect figures(strip([0.0, 21.0, nodata, 0.0, 0.0], 200.0, 20.0, 20.0, one_meter))
+    == [(none, none)]
+}
+
+// A plain version from the textbook, which solves for a height and never tries one. This is what
+// the first antenna needs, in meters, for the point that's `share` of the way to the other.
+fn needed_at(ground: [F64], cell_size: F64, other: Height, radio: Radio, share: F64) -> F64 {
+  parts = ground.size - 1
+  part = (share * F64(parts)).floor().to_int_clamped(0, parts - 1)
+  level = ground[part] + (ground[part + 1] - ground[part]) * (share * F64(parts) - F64(part))
+  length = F64(parts) * cell_size
+  (near, far) = (share * length, (1.0 - share) * length)
+  bulge = near * far * 3.0 / (8.0 * 6.371e6)
+  zone_radius = (299_792_458.0 / (radio.frequency * 1e6) * near * far / length).sqrt()
+  sight_line = level + bulge + zone_radius * radio.required / 100.0
+  (sight_line - (ground[parts] + other) * share) / (1.0 - share) - ground[0]
+}
+
+// Returns the most that any point needs. It samples each straight piece of ground, and then closes
+// in on the neediest sample.
+fn model_height(ground: [F64], cell_size: F64, other: Height, radio: Radio) -> F64 {
+  parts = F64(ground.size - 1)
+  margin = 0.01 / (parts * cell_size)
+  var most = 0.0
+  for part in 0..ground.size - 1 {
+    var low = max(F64(part) / parts, margin), high = min(F64(part + 1) / parts, 1.0 - margin)
+    for _ in 0..12 {
+      shares = List.filled_by(17, index => low + (high - low) * F64(index) / 16.0)
+      needs = shares.map(share => needed_at(ground, cell_size, other, radio, share))
+      worst = needs.find_max_by(need => need) else panic("there are samples")
+      most = max(most, needs[worst])
+      (low, high) = (shares[max(worst - 1, 0)], shares[min(worst + 1, 16)])
+    }
+  }
+
+  most
+}
+
+// The millimeter allows for the model's rounding.
+fn expect_rounded_up(figure: Tenths?, needed: F64) {
+  if figure is some(tenths) {
+    expect needed - 0.001 <= to_meters(tenths) <= needed + 0.101
+  } else {
+    expect needed > 100_000.0 - 0.001
+  }
+}
+
+type Heights = List<i8> where 2 <= it.size <= 6
+
+test "each figure is the height that the textbook gives, rounded up" (
+  heights: Heights,
+  from: u8,
+  to: u8,
+  required: Percent,
+) {
+  ground = heights.map(height => F64(height))
+  cell_size = each(0.1, 30.0, 2000.0, 40_000.0, 1_000_000.0)
+  frequency: Megahertz = each(0.003, 146.0, 5800.0)
+  radio = Radio { frequency, required }
+  (start, end) = (F64(from) / 8.0, F64(to) / 8.0)
+  area = strip(ground, cell_size, start, end, radio)
+  advice = advise(area, area.sites[0], area.sites[1])
+  expect_rounded_up(advice.from_height, model_height(ground, cell_size, end, radio))
+  expect_rounded_up(advice.to_height, model_height(ground.reversed(), cell_size, start, radio))
+}
