@@ -10,6 +10,7 @@ import ./grid { Grid, Side }
 import ./image
 import ./link { Megahertz, Radio }
 import ./marks
+import ./masts { Advice }
 import ./report
 import ./site
 import ./survey { Hop, Survey }
@@ -36,6 +37,7 @@ data Options {
   ridges: Percent?,        // from 0 for round hills to 100 for sharp ridges (70 by default)
   roughness: Percent?,     // from 0 for smooth ground to 100 for crags (50 by default)
   no_marks: Bool,          // leave the sites and links off the map
+  masts: Bool,             // list the antenna heights that would make each obstructed link clear
 }
 
 Options is cli.Cli {
@@ -165,7 +167,8 @@ fn run(options: Options) {
   // This is asked first, since saving replaces a file that standard output may be going to.
   map_takes_stdout = is_standard_output(options.out.path())
   io.save_or_print(options.out.path(), add => add(picture.to_ppm()))
-  print_report(report_text(area, coverage, hops), map_takes_stdout)
+  advice: List<Advice> = if options.masts { masts.advise_all(area, hops) } else { [] }
+  print_report(report_text(area, coverage, hops, advice), map_takes_stdout)
 }
 
 // A path that can't be examined counts as a file of its own. If it's unusable, the save says why.
@@ -173,12 +176,13 @@ fn is_standard_output(path: Path) -> Bool {
   io.is_same_file(path, "/dev/stdout") catch _ { false }
 }
 
-fn report_text(area: Survey, coverage: Coverage, hops: [Hop]) -> Text {
+fn report_text(area: Survey, coverage: Coverage, hops: [Hop], advice: [Advice]) -> Text {
   var sections: List<Text> = [
     report.terrain_summary(area) + report.coverage_summary(area, coverage),
   ]
   if not area.sites.is_empty() { sections.push(report.site_table(area)) }
   if not hops.is_empty() { sections.push(report.link_table(area, hops)) }
+  if not advice.is_empty() { sections.push(report.mast_table(advice)) }
   sections.join("\n")
 }
 

@@ -3,6 +3,7 @@ import unicode
 import ./coverage { Coverage }
 import ./grid { Cell }
 import ./link { Class }
+import ./masts { Advice, Tenths }
 import ./survey { Hop, Survey }
 
 pub fn terrain_summary(survey: Survey) -> Text {
@@ -73,6 +74,20 @@ fn link_row(hop: Hop) -> List<Text> {
   }
 
   row
+}
+
+pub fn mast_table(advice: [Advice]) -> Text {
+  var rows: List<List<Text>> = [["From", "To", "From's antenna", "To's antenna"]]
+  for row in advice {
+    rows.push([row.from.name, row.to.name, mast_text(row.from_height), mast_text(row.to_height)])
+  }
+
+  "Heights for a clear link, raising one end only:\n"
+    + unicode.format_table(rows, [:left, :left, :right, :right])
+}
+
+fn mast_text(height: Tenths?) -> Text {
+  if height is some(tenths) { meters(masts.to_meters(tenths)) } else { "none" }
 }
 
 fn cell_text(cell: Cell) -> Text { "{cell.x},{cell.y}" }
