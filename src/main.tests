@@ -775,3 +775,63 @@ test "a blocked link across a hole has no figure, and an unknown link has no row
 test "--help lists --masts" with scenarios {
   with_tool(() => { expect run_command("--help").stdout.contains("\n  --masts ") })
 }
+
+type Place = Int where 0 <= it < 8
+data Station { x: Place, y: Place, height: u8 }
+
+// These heights have hundredths, so they're often between two figures.
+fn Station.option(self, name: Str, height: Str? = none) -> Text {
+  given = "{F64(@height) / 20.0}"
+  "-r {name},{@x},{@y},{height else given}"
+}
+
+const small_hills = "-o map.ppm -f 146 --width 8 --height 8 --cell-size 400"
+
+test "a printed height makes its link clear, and a tenth less doesn't" (
+  seed: u64,
+  a: Station,
+  b: Station,
+  required: Percent,
+) with scenarios {
+  area = "{small_hills} --seed {seed} --clearance {required}"
+  with_tool(() => {
+    printed = run_command("{area} --masts {a.option("a")} {b.option("b")}").stdout
+    expect printed.contains("Heights") != printed.contains("km  clear")
+    (_, some(section)) = printed.cut_text("To's antenna\n") else return
+
+    figures = section.words().filter(word => word != "m")[2..]
+    expect figures.size == 2
+    for end, figure in figures {
+      meters = if figure == "none" { 100_000.1 } else { figure.to_float() else panic("a figure") }
+      for (height, is_clear) in [(meters, true), (meters - 0.1, false)] {
+        if height > 100_000.05 { continue }
+        text = height.to_fixed(1)
+        sites = if end == 0 {
+          "{a.option("a", text)} {b.option("b")}"
+        } else {
+          "{a.option("a")} {b.option("b", text)}"
+        }
+
+        retried = run_command("{area} {sites}")
+        expect retried.exit_code == 0 and retried.stdout.contains("km  clear") == is_clear
+      }
+    }
+  })
+}
+
+test "--masts changes nothing in the map or in the rest of the report" (
+  seed: u64,
+  a: Station,
+  b: Station,
+) with scenarios {
+  command = "{small_hills} --seed {seed} -t Knob,3,4,20 {a.option("a")} {b.option("b")}"
+  with_tool(() => {
+    without = run_command(command)
+    map = read_file_bytes("map.ppm") else panic("the map wasn't written")
+    write_file("map.ppm", "")
+    asked = run_command("{command} --masts")
+    (rest, _) = asked.stdout.cut_text("\nHeights for a clear link")
+    expect CommandResult { ..asked, stdout: rest } == without
+    expect read_file_bytes("map.ppm") == map
+  })
+}
