@@ -158,6 +158,9 @@ fn run(options: Options) {
   // The table is never printed without its map.
   claim before print_report(_, _) { io.save_or_print returned _ }
 
+  // Masts are only looked for if they were asked for, and once the map has been written.
+  claim before masts.advise_all(_, _) { options.masts and io.save_or_print returned _ }
+
   area = options.survey()
   hops = area.hops()
   coverage = area.coverage()
@@ -184,6 +187,18 @@ fn report_text(area: Survey, coverage: Coverage, hops: [Hop], advice: [Advice]) 
   if not hops.is_empty() { sections.push(report.link_table(area, hops)) }
   if not advice.is_empty() { sections.push(report.mast_table(advice)) }
   sections.join("\n")
+}
+
+pub proof fn masts_only_add_to_the_report(
+  area: Survey,
+  coverage: Coverage,
+  hops: [Hop],
+  advice: [Advice],
+) {
+  claim if report_text(area, coverage, hops, advice) returns advised
+      and report_text(area, coverage, hops, []) returns plain {
+    advised.starts_with(plain)
+  }
 }
 
 // The report never shares a stream with the map, where it would become part of the PPM's body.

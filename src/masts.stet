@@ -1,6 +1,8 @@
 // How tall an antenna would make a link clear.
 import parallel
+import ./grid { Cell, Coordinate }
 import ./link { Antenna, Link }
+import ./profile { Profile }
 import ./site { Site }
 import ./survey { Hop, Survey }
 import ./terrain { Height }
@@ -18,11 +20,36 @@ pub data Advice { from: Site, to: Site, from_height: Tenths?, to_height: Tenths?
 
 // Returns advice for each hop that's blocked or partially obstructed, in order.
 pub fn advise_all(area: Survey, hops: [Hop]) -> List<Advice> {
+  spec wanted = hops.filter(hop => hop.class != :clear and hop.class != :unknown)
+  claim result.size == wanted.size
+  claim every index, hop in wanted { identical(result[index], advise(area, hop.from, hop.to)) }
+
   obstructed = hops.filter(hop => hop.class is :blocked | :partial)
   parallel.map(obstructed, hop => advise(area, hop.from, hop.to))
 }
 
+spec fn with_mast(site: Site, tenths: Tenths) -> Site {
+  Site { ..site, antenna: Antenna { cell: site.antenna.cell, height: F64(tenths) / 10.0 } }
+}
+
 fn advise(area: Survey, from: Site, to: Site) -> Advice {
+  claim identical(result.from, from) and identical(result.to, to)
+
+  // With its figure, a site has a clear link in the table. With a tenth of a meter less, it hasn't.
+  claim if result.from_height is some(tenths) {
+    area.hop(with_mast(from, tenths), to).class == :clear
+      and if tenths > 0 { area.hop(with_mast(from, tenths - 1), to).class != :clear }
+  }
+
+  claim if result.to_height is some(tenths) {
+    area.hop(from, with_mast(to, tenths)).class == :clear
+      and if tenths > 0 { area.hop(from, with_mast(to, tenths - 1)).class != :clear }
+  }
+
+  // There's a figure exactly when 100,000 m would do.
+  claim (result.from_height is none) == (area.hop(with_mast(from, 1_000_000), to).class != :clear)
+  claim (result.to_height is none) == (area.hop(from, with_mast(to, 1_000_000)).class != :clear)
+
   (start, end) = (from.antenna, to.antenna)
   Advice {
     from,
@@ -40,13 +67,52 @@ fn is_clear(area: Survey, from: Antenna, to: Antenna) -> Bool {
 // Raising an antenna lifts the sight line all along the path, and leaves the zone's radius alone.
 // So every height above one that's enough is enough too, and the search can halve its range.
 fn least_height(is_enough: pure fn(Height) -> Bool) -> Tenths? {
+  claim (result is none) == not is_enough(to_meters(tallest))
+  claim if result is some(tenths) {
+    is_enough(to_meters(tenths)) and if tenths > 0 { not is_enough(to_meters(tenths - 1)) }
+  }
+
   if not is_enough(to_meters(tallest)) { return none }
 
   var too_low = -1, enough = tallest
   while enough - too_low > 1 {
+    invariant -1 <= too_low < enough <= tallest and is_enough(to_meters(enough))
+    invariant if too_low >= 0 { not is_enough(to_meters(too_low)) }
+
     middle = (too_low + enough) / 2
     if is_enough(to_meters(middle)) { enough = middle } else { too_low = middle }
   }
 
   enough
+}
+
+// Nobody is sent up a mast for a link whose ground may hide a hill.
+pub proof fn no_height_is_advised_across_a_hole(
+  area: Survey,
+  from: Site,
+  to: Site,
+  step: Coordinate,
+  cell: Cell,
+) {
+  spec path = Profile { from: from.antenna.cell, to: to.antenna.cell }
+
+  require area.terrain.grid.has(path.from), area.terrain.grid.has(path.to)
+  require not area.terrain.is_hole(path.from), not area.terrain.is_hole(path.to)
+  require step <= path.steps(), path.has_share(cell, step)
+  require area.terrain.grid.has(cell), area.terrain.is_hole(cell)
+
+  claim if advise(area, from, to) returns advice {
+    advice.from_height is none and advice.to_height is none
+  }
+
+  spec (start, end) = (from.antenna, to.antenna)
+  spec height = to_meters(tallest)
+  spec (frequency, required) = (area.radio.frequency, area.radio.required)
+  if Link(area.terrain, Antenna { ..start, height }, end, frequency) returns raised {
+    link.no_link_is_open_across_a_hole(raised, required, step, cell)
+  }
+
+  if Link(area.terrain, start, Antenna { ..end, height }, frequency) returns raised {
+    link.no_link_is_open_across_a_hole(raised, required, step, cell)
+  }
 }

@@ -10,7 +10,7 @@ pub data Survey { terrain: Terrain, radio: Radio, sites: List<Site>, receiver_he
 
 pub data Hop { from: Site, to: Site, length: F64, class: Class, worst: Point? }
 
-fn Survey.hop(self, from: Site, to: Site) -> Hop {
+pub fn Survey.hop(self, from: Site, to: Site) -> Hop {
   claim identical(result.from, from) and identical(result.to, to)
   claim if Link(@terrain, from.antenna, to.antenna, @radio.frequency) returns path {
     result.class == path.class(@radio.required)
