@@ -42,7 +42,7 @@ To look for a site, draw the terrain alone. The first line of output names the h
 
 To pipe the map to another program, use `-o /dev/stdout`. Whenever the map goes where standard output does, the report is printed on standard error instead.
 
-It exits with 2 for a bad option, site or elevation file, and then writes no map. It exits with 1 if it can't read or write, and with 102 if the map is too large for memory. On four cores and the default hills, one transmitter takes under a second at 640 x 480, about 5 seconds at 2,000 x 2,000, and about 15 seconds and 240 MB at 4,000 x 4,000. Open ground is slower, since a path that isn't blocked is traced to its end: with nothing blocked, 2,000 x 2,000 takes about 30 seconds. Reading a file of 3,600 x 3,600 heights takes about a second, and 200 MB.
+It exits with 2 for a bad option, site or elevation file, and then writes no map. It exits with 1 if it can't read or write, and with 102 if the map is too large for memory. On four cores and the default hills, one transmitter takes under a second at 640 x 480, about 5 seconds at 2,000 x 2,000, and about 15 seconds and 240 MB at 4,000 x 4,000. Open ground is slower, since a path that isn't blocked is traced to its end: with nothing blocked, 2,000 x 2,000 takes about 30 seconds. Reading a file of 3,600 x 3,600 heights takes about a second, and 200 MB. `--masts` adds about half a second for the 4,950 links of 100 sites at 1,200 x 900.
 
 The model is geometry alone, over an earth of 4/3 its real radius. It has no trees, buildings or signal strength.
 
@@ -88,6 +88,25 @@ A site may be given by its cell, or in the file's coordinates, as School is. It 
 
 A height that equals `NODATA_value` is a **hole**, and nothing is guessed about it. Where a path passes a cell, its ground is unknown if a hole has any share in the height there, and so is the ground on to the next such place on each side. A link is still blocked if known ground reaches its sight line, and its worst point is then the worst on known ground. Otherwise a link with any unknown ground is **unknown**. A hole's own cell is always unknown, and a site can't stand on one. The coverage line has its fourth share only if the file has a hole.
 
+## How much mast to bring
+`--masts` says how tall an antenna would fix each link that's blocked or partially obstructed.
+
+    tmp/main -o map.ppm -f 915 -t Knob,294,362,30 -r School,450,300,12 -r Farm,100,100,10 --masts
+
+That draws the first example's map and prints its report, with the heights that were given, and then adds this:
+
+```
+Heights for a clear link, raising one end only:
+From    To      From's antenna  To's antenna
+Knob    School          90.1 m        20.9 m
+Knob    Farm           393.0 m       165.7 m
+School  Farm           288.3 m       646.9 m
+```
+
+Each figure is the least height above the ground, in whole tenths of a meter, that makes the link clear while the other end stays as it is. It's the antenna's whole height, and not what to add, and it follows `--clearance` and the frequency. So School reaches Knob with a 20.9 m antenna of its own, or with 90.1 m at Knob.
+
+The figure is `none` if no height up to 100,000 m will do. That's always so for a blocked link that also crosses a hole, since a mast could only make it unknown. If no link is blocked or partially obstructed, the section is left out.
+
 ## What's proved
 Working out a link's class and worst point always ends, never panics, and gives a finite clearance, for any two antennas on the map that aren't on holes. The rest holds for every call that returns.
 
@@ -114,6 +133,12 @@ Working out a link's class and worst point always ends, never panics, and gives 
 - With an elevation file, the map is only saved after the system has said that its path leads to a different file.
 - The marks' drawing is run before the map is encoded, unless `--no-marks` is given, and then it isn't run. The report is printed only once the map has been written.
 
+**Masts**
+- The list of advice has each blocked or partially obstructed link once, in the table's order, and no other.
+- If a site is given its figure and the other end is left alone, the table's link between them is clear. With a tenth of a meter less, it isn't. An end has no figure exactly when 100,000 m doesn't make the link clear.
+- A link across a hole has no figure at either end.
+- Advice only adds to the end of the report's text. It's only worked out with `--masts`, and after the map has been written.
+
 ## What's only tested
 - That the point that's found in a piece is the worst in all of it, and so that no ground between two cells is missed. It's compared with a plain search of the whole path, with cells from 0.1 m to 1,000 km, and a level hop is compared across cell sizes, over as many as 30,000 cells.
 - The clearance itself: the ground's height under the line, the earth's bulge and the zone's radius. They're compared with handbook values and with a plain version.
@@ -121,9 +146,11 @@ Working out a link's class and worst point always ends, never panics, and gives 
 - Reading an elevation file: its header, its heights, which of them are holes, and each refusal. Also the cell that holds a site's coordinates, and that generated heights give the same report and map from a file.
 - That the elevation file is unchanged when the map or the report would go to it by a link, another path or a descriptor.
 - The worst point's distance, gap, zone and cell.
+- That a taller antenna is never worse, and so that a mast's figure is the least of all heights, and `none` means that no height will do. The figures are compared with a plain version that solves for the height.
+- That each figure is printed in its own column, and reads back as the height that was tried. Also that whole runs with and without `--masts` give the same map, and the same report up to that section.
 - That the sites come from `-t` and `-r` as given, and that the coverage and links that are proved above are the ones that get drawn and printed.
 - The terrain, reading the options and each site's text, the printed table, the map's colors, what the marks look like and where they go, the PPM header's text, and that the encoded bytes are what's saved or piped, with none of the report.
-- The three examples above, which test/readme.sh runs as they're written here.
+- The four examples above, which test/readme.sh runs as they're written here.
 
 ## What's checked at run time
 - That each cell's ground, unless it's a hole, has a height within 1,000 km of 0, as the terrain is made. The proof that a clearance is finite starts from that.

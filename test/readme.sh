@@ -1,5 +1,5 @@
 #!/bin/sh
-# Runs README.md's three examples, as they're written there, through the built program, $PROGRAM.
+# Runs README.md's four examples, as they're written there, through the built program, $PROGRAM.
 set -eu
 readme="$(dirname "$0")/../README.md"
 
@@ -38,3 +38,9 @@ block 2 > hills.asc
 run_example 3
 block 3 | diff - out
 expect_picture real.ppm 6 4
+
+# The fourth draws the first one's map, and adds the fourth block to its report.
+mv map.ppm first.ppm
+run_example 4
+{ block 1; echo; block 4; } | diff - out
+cmp first.ppm map.ppm
