@@ -108,36 +108,41 @@ Each figure is the least height above the ground, in whole tenths of a meter, th
 The figure is `none` if no height up to 100,000 m will do. That's always so for a blocked link that also crosses a hole, since a mast could only make it unknown. If no link is blocked or partially obstructed, the section is left out.
 
 ## What's proved
-Working out a link's class and worst point always ends, never panics, and gives a finite clearance, for any two antennas on the map that aren't on holes. The rest holds for every call that returns.
+A link is judged at a set of **tested points** on its known ground: one where it passes each cell between its ends, and the worst that's found in each piece of the path from one cell to the next. The rules below about clear and blocked links are proved for those points. That each point's clearance is right, and that no worse point is missed, is only tested. So are reading the input, and printing and drawing the answers.
+
+Working out a link's class and worst point always ends, never panics, and gives a finite clearance, for any two antennas on the map that aren't on holes. The other rules hold whenever the program gets as far as an answer.
 
 **Profiles**
-- A profile runs from the transmitter's cell to the target's, and each cell is next to the one before it. It stays within half a cell of the straight line, has the same cells from either end, and offers a point to test at every cell between them.
+- A profile runs from the transmitter's cell to the target's, and each cell is next to the one before it.
+- It stays within half a cell of the straight line, and has the same cells from either end.
 
 **Links**
-- A link starts from its two antennas' cells and heights, the distance between them and its frequency's wavelength. The places where it passes its cells are evenly spaced along it, to within 5 mm.
-- The points that are tested are the one at each cell between a link's ends, and the one that's found to be worst in each piece of the path from a cell to the next, wherever the ground is known. That one lies in its piece, and is at least a centimeter from both antennas. In a piece that ends at an antenna, it's no better than the point a centimeter from that antenna.
-- Given those points' clearances, a link is blocked exactly when one is 0 or less. Otherwise it's unknown exactly when some of its ground is, and else partially obstructed exactly when one is under the required percentage.
-- A link with less clearance never gets a better class than one with more, leaving out unknown links, which have none. Requiring less never makes a link's class worse.
-- The worst point is one of those points, none has less clearance, and it agrees with the link's class.
+- A link uses its own antennas' cells and heights, the distance between them, and its frequency's wavelength.
+- The places where it passes its cells are evenly spaced, to within 5 mm. Each piece's tested point lies in that piece, at least a centimeter from both antennas. Next to an antenna, it has no more clearance than the point a centimeter away.
+- A link is blocked exactly when a tested point's clearance is 0 or less. If it isn't blocked, it's unknown exactly when some of its ground is unknown. If it's neither, it's partially obstructed exactly when a tested point has less than `--clearance`.
+- A link with less clearance never gets a better class than one with more. Unknown links have no clearance to compare.
+- Lowering `--clearance` never makes a link or a cell worse.
+- The worst point is the tested point with the least clearance, and it agrees with the link's class.
 
 **Holes**
-- No link is clear or partially obstructed if, where it passes one of its cells, it's less than a cell from a hole's center both across and down. Nothing else makes its ground unknown.
+- Where a link passes a cell, its ground is unknown exactly when a hole's center is less than a cell away, both across and down. Such a link is never clear or partially obstructed. A diagonal link that only touches a hole's corner can still be clear.
 - Whatever heights fill the holes, a link that isn't unknown keeps its class.
-- The highest cell is no hole unless they all are, and no cell is higher.
+- No cell is higher than the one that's called highest, and it isn't a hole unless every cell is.
 
 **The table and the map**
 - The sites are all on the map, off its holes, and have different names, and the transmitters come first.
-- The table's list of links has each pair of sites once. Each has the class, length and worst point of the link between those two antennas, at the frequency and percentage that the options give.
-- A hole's cell is unknown. Each other cell's coverage is the best class that any transmitter's link gives it, by the same test, for an antenna of `--receiver-height`. So a station of that height never has a worse class on the map than a transmitter's link to it has in the table. Requiring less clearance never makes a cell worse.
-- The encoded PPM is its header and then exactly width x height x 3 bytes, for the width and height that the options or the elevation file give.
-- With an elevation file, the map is only saved after the system has said that its path leads to a different file.
-- The marks' drawing is run before the map is encoded, unless `--no-marks` is given, and then it isn't run. The report is printed only once the map has been written.
+- The table has each pair of sites once, with the class, length and worst point of the link between their antennas, at the given frequency and `--clearance`.
+- A hole's cell is unknown. Each other cell has the best class that any transmitter gives an antenna of `--receiver-height` there, by the table's own test. So a station of that height never looks worse on the map than its link to a transmitter does in the table.
+- The PPM is its header and then exactly width x height x 3 bytes, for the width and height that the options or the elevation file give.
+- The map is only saved after the system has said that its path and the one given to `--elevations` lead to different files. That can't protect a file whose contents are piped in.
+- The step that draws the sites and links runs before the PPM is made, and never runs with `--no-marks`.
+- The report is printed only once the map has been written.
 
 **Masts**
-- The list of advice has each blocked or partially obstructed link once, in the table's order, and no other.
-- If a site is given its figure and the other end is left alone, the table's link between them is clear. With a tenth of a meter less, it isn't. An end has no figure exactly when 100,000 m doesn't make the link clear.
-- A link across a hole has no figure at either end.
-- Advice only adds to the end of the report's text. It's only worked out with `--masts`, and after the map has been written.
+- The advice has each blocked or partially obstructed link once, in the table's order, and no other.
+- If a site is given its figure and the other end is left alone, their link is clear. With a tenth of a meter less, it isn't.
+- A figure is `none` exactly when 100,000 m doesn't make the link clear. A link across a hole has `none` at both ends.
+- Advice only adds to the end of the report. It's only worked out with `--masts`, and after the map has been written.
 
 ## What's only tested
 - That the point that's found in a piece is the worst in all of it, and so that no ground between two cells is missed. It's compared with a plain search of the whole path, with cells from 0.1 m to 1,000 km, and a level hop is compared across cell sizes, over as many as 30,000 cells.
@@ -148,7 +153,7 @@ Working out a link's class and worst point always ends, never panics, and gives 
 - The worst point's distance, gap, zone and cell.
 - That a taller antenna is never worse, and so that a mast's figure is the least of all heights, and `none` means that no height will do. The figures are compared with a plain version that solves for the height.
 - That each figure is printed in its own column, and reads back as the height that was tried. Also that whole runs with and without `--masts` give the same map, and the same report up to that section.
-- That the sites come from `-t` and `-r` as given, and that the coverage and links that are proved above are the ones that get drawn and printed.
+- That the sites come from `-t` and `-r` as given, and that the coverage, links and mast advice that are proved above are the ones that get drawn and printed.
 - The terrain, reading the options and each site's text, the printed table, the map's colors, what the marks look like and where they go, the PPM header's text, and that the encoded bytes are what's saved or piped, with none of the report.
 - The four examples above, which test/readme.sh runs as they're written here.
 
