@@ -835,3 +835,47 @@ test "--masts changes nothing in the map or in the rest of the report" (
     expect read_file_bytes("map.ppm") == map
   })
 }
+
+const tile_header = "ncols 3\nnrows 1\nxllcorner 0\nyllcorner 0\ncellsize 100\n"
+const west_tile = "{tile_header}200 260 200\n"
+
+fn repeat_refusal(option: Str) -> CommandResult {
+  CommandResult { exit_code: 2, stderr: "ridge-radio: {option} was given twice (see --help)\n" }
+}
+
+test "a second elevation file is refused, and the first is left alone" with scenarios {
+  tiles = "--elevations west.asc --elevations east.asc"
+  out = each("west.asc", "map.ppm")
+  with_tool(() => {
+    write_file("west.asc", west_tile)
+    write_file("east.asc", "{tile_header}200 200 200\n")
+    expect run_command("-o {out} -f 915 {tiles} -t A,0,0,10 -r B,2,0,10")
+      == repeat_refusal("--elevations")
+    expect read_file("west.asc") == west_tile and read_file_bytes("map.ppm") is none
+  })
+}
+
+test "one tile alone has its blocked link" with scenarios {
+  expected = """
+    Terrain: 3 x 1 cells of 100 m, highest at 1,0 (260.0 m)
+    Coverage at 10 m above the ground: 66.7% clear, 0.0% partially obstructed, 33.3% blocked
+
+    #  Site  Role         Cell   Ground  Antenna
+    1  A     transmitter  0,0   200.0 m   10.0 m
+    2  B     receiver     2,0   200.0 m   10.0 m
+
+    Links at 915 MHz, which need 60% of the first Fresnel zone:
+    From  To   Length  Class    Worst cell       At      Gap   Zone  Clearance
+    A     B   0.20 km  blocked  1,0         0.10 km  -50.0 m  4.0 m   -1235.4%
+
+    """
+  expect_file_report(west_tile, "-f 915 -t A,0,0,10 -r B,2,0,10", expected)
+}
+
+test "a second frequency is refused" with scenarios {
+  area = "-o map.ppm -f 146 --width 40 --height 2 --relief 0 -t A,0,0,5 -r B,39,0,5"
+  with_tool(() => {
+    expect run_command("{area} --frequency 915") == repeat_refusal("--frequency")
+    expect read_file_bytes("map.ppm") is none
+  })
+}
