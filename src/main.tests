@@ -879,3 +879,52 @@ test "a second frequency is refused" with scenarios {
     expect read_file_bytes("map.ppm") is none
   })
 }
+
+// Returns the names of each option that --help shows with a value, the long one last.
+fn options_with_values() -> List<List<Text>> {
+  var options = List<List<Text>>()
+  for line in run_command("--help").stdout.lines() {
+    if not line.starts_with("  -") { continue }
+    words = line.trim().cut_text("  ").0.words().map(word => Text(word.trim_suffix(",")))
+    names = words.filter(word => word.starts_with("-"))
+    if names.size < words.size { options.push(names) }
+  }
+
+  options
+}
+
+// Returns each way to give an option its value.
+fn spellings(names: [Text], value: Str) -> List<Text> {
+  names.flat_map(name => {
+    ["{name} {value}", "{name}{if name.starts_with("--") { "=" } else { "" }}{value}"]
+  })
+}
+
+// The options come from --help, so one that's added later is tried too.
+test "no option but a site's takes a second value, however it's spelled" with scenarios {
+  second_value = each("2", "3")
+  with_tool(() => {
+    options = options_with_values()
+    expect options.size >= 15
+    for names in options {
+      option = names[names.size - 1]
+      if option is "--transmitter" | "--receiver" { continue }
+      required = ["--out", "--frequency"].filter(name => name != option).map(name => "{name} 2")
+      for first in spellings(names, "2") {
+        for second in spellings(names, second_value) {
+          expect run_command("{first} {required.join(" ")} {second}") == repeat_refusal(option)
+          expect read_file_bytes("2") is none and read_file_bytes("3") is none
+        }
+      }
+    }
+  })
+}
+
+test "sites and flags may be repeated" with scenarios {
+  sites = "-t a,0,1,9 --transmitter b,9,1,9 -r c,20,1,9 --receiver=d,40,1,9"
+  with_tool(() => {
+    once = run_command("{plain} {sites} --masts --no-marks")
+    expect once.exit_code == 0 and once.stdout.contains("\n4  d ")
+    expect run_command("{plain} --masts --no-marks {sites} --masts --no-marks") == once
+  })
+}
