@@ -18,9 +18,11 @@
 12. The elevation file is never changed.
 13. If a site is given the height that `--masts` prints for it, that link is clear. With a tenth of a meter less, it isn't.
 14. Asking for masts changes nothing in the map or in the rest of the report.
+15. No option's value is silently replaced by another.
 
 ## Other rules
 - The spec's "lower clearance percentage" is a path's own clearance.
+- A flag, such as `--masts`, may be repeated. An option that's given twice is refused even if `--help` comes after it.
 - The table lists every pair of sites, transmitters and receivers alike.
 - The map's receiver is 10 m above the ground, unless `--receiver-height` is given.
 - Where the line passes a cell, the ground's height is taken right under the line, between the two nearest cells' heights.

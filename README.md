@@ -3,7 +3,7 @@
 Shows where a repeater on a ridge will reach, and which hops only look clear. It reads real ground from an elevation file or generates hills from a seed, traces a profile from each transmitter to every cell, and tests the ground against the first Fresnel zone. It writes a PPM map, and prints a table of the links between sites.
 
 ## Running it
-`stet build` writes the program to tmp/main. A site is `NAME,X,Y,HEIGHT`, with X and Y in cells from the top left, counting from 0, and the antenna's height in meters above the ground. `-t` is a transmitter, `-r` a receiver station, and `-f` the frequency in MHz.
+`stet build` writes the program to tmp/main. A site is `NAME,X,Y,HEIGHT`, with X and Y in cells from the top left, counting from 0, and the antenna's height in meters above the ground. `-t` is a transmitter, `-r` a receiver station, and `-f` the frequency in MHz. `-t` and `-r` can be repeated, but any other option that takes a value is refused if it's given twice.
 
     tmp/main -o map.ppm -f 915 -t Knob,294,362,30 -r School,450,300,12 -r Farm,100,100,10
 
@@ -154,6 +154,7 @@ Working out a link's class and worst point always ends, never panics, and gives 
 - That a taller antenna is never worse, and so that a mast's figure is the least of all heights, and `none` means that no height will do. The figures are compared with a plain version that solves for the height.
 - That each figure is printed in its own column, and reads back as the height that was tried. Also that whole runs with and without `--masts` give the same map, and the same report up to that section.
 - That the sites come from `-t` and `-r` as given, and that the coverage, links and mast advice that are proved above are the ones that get drawn and printed.
+- That no option's value is replaced by another. Each option in `--help` is given twice, in each spelling.
 - The terrain, reading the options and each site's text, the printed table, the map's colors, what the marks look like and where they go, the PPM header's text, and that the encoded bytes are what's saved or piped, with none of the report.
 - The four examples above, which test/readme.sh runs as they're written here.
 

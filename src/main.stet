@@ -216,7 +216,7 @@ fn report_error(exit_code: u8, message: Str) -> u8 {
 }
 
 fn main() -> u8 {
-  options = cli.read<Options>("ridge-radio") catch e { return cli.report(e) }
+  options = cli.read<Options>("ridge-radio", reject_repeats: true) catch e { return cli.report(e) }
   run(options) catch failure {
     return match failure {
       site.InvalidSite(e) => report_error(2, "--{e.role.name} \"{e.text}\": {e.problem.message}")

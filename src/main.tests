@@ -83,9 +83,11 @@ test "a number that's out of range is refused" with scenarios {
     ("--relief", "1e300"),
     ("--ridge-spacing", "0.01"),
   )
+  frequency = if option == "--frequency" { "" } else { "-f 915 " }
   with_tool(() => {
-    result = run_command("{plain} {option} {value}")
+    result = run_command("-o map.ppm {frequency}{option} {value}")
     expect result.exit_code == 2 and result.stdout == "" and result.stderr.contains(option)
+    expect not result.stderr.contains("twice")
   })
 }
 
@@ -104,7 +106,7 @@ test "the PPM body is width times height times three bytes" (width: SmallSide, h
 
 test "a map that can't be written is an error" with scenarios {
   with_tool(() => {
-    result = run_command("{plain} -o missing/map.ppm")
+    result = run_command("-o missing/map.ppm -f 915 --width 41 --height 3")
     expect result.exit_code == 1 and result.stderr.contains("no such file or folder")
     expect result.stderr.starts_with("ridge-radio: can't write ") and result.stdout == ""
   })
@@ -427,8 +429,14 @@ test "a malformed file is named, with the line and what's wrong" with scenarios 
 }
 
 test "a map that would overwrite the elevation file is refused" with scenarios {
-  message = `the map would overwrite the elevation file "hills.asc"`
-  expect_refusal(small_file, "-o {each("hills.asc", "./hills.asc")} -t Knob,0,0,20", message)
+  stderr = "ridge-radio: the map would overwrite the elevation file \"hills.asc\"\n"
+  out = each("hills.asc", "./hills.asc")
+  with_tool(() => {
+    write_file("hills.asc", small_file)
+    expect run_command("-o {out} --elevations hills.asc -f 915 -t Knob,0,0,20")
+      == CommandResult { exit_code: 2, stderr }
+    expect read_file("hills.asc") == small_file
+  })
 }
 
 test "an elevation file that can't be read is an error" with scenarios {
