@@ -936,3 +936,29 @@ test "sites and flags may be repeated" with scenarios {
     expect run_command("{plain} --masts --no-marks {sites} --masts --no-marks") == once
   })
 }
+
+const four_by_three = "ncols 4\nnrows 3\nxllcorner 0\nyllcorner 0\ncellsize 100\n"
+
+test "a file whose ncols and nrows are swapped is refused" with scenarios {
+  message = `"hills.asc", line 1: ncols and nrows look swapped: the heights are in 4 lines of 3`
+  file = "{four_by_three}0 0 0\n50 50 50\n0 0 0\n0 0 0\n"
+  expect_refusal(file, "-t A,2,0,10 -r B,2,2,10", message)
+}
+
+test "a file that's wrapped unevenly into ncols lines is read" with scenarios {
+  expected = """
+    Terrain: 4 x 3 cells of 100 m, highest at 0,1 (50.0 m)
+    Coverage at 10 m above the ground: 66.7% clear, 0.0% partially obstructed, 33.3% blocked
+
+    #  Site  Role         Cell  Ground  Antenna
+    1  A     transmitter  2,0    0.0 m   12.0 m
+    2  B     receiver     2,2    0.0 m    9.0 m
+
+    Links at 915 MHz, which need 60% of the first Fresnel zone:
+    From  To   Length  Class    Worst cell       At      Gap   Zone  Clearance
+    A     B   0.20 km  blocked  2,1         0.10 km  -39.5 m  4.0 m    -976.0%
+
+    """
+  file = "{four_by_three}0 0 0\n0 50 50\n50 50 0 0\n0 0\n"
+  expect_file_report(file, "-f 915 -t A,2,0,12 -r B,2,2,9", expected)
+}
