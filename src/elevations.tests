@@ -116,3 +116,64 @@ test "a file that's all holes is refused, but one height is enough" {
   expect refusal("{holes} 7") == "6: nodata_value equals every height, so the file is all holes"
   expect refusal("{holes} -1000") == "accepted"
 }
+
+type FewCells = Int where 1 <= it <= 5
+
+// Returns a file with ncols on its third line, and with these numbers of heights on the lines after
+// its header. The heights count up from 0.
+fn wrapped(columns: Int, rows: Int, lines: [Int], line_end: Str = "\n", space: Str = " ") -> Text {
+  var text = "nrows {rows}\n\nncols {columns}\nxllcorner 0\nyllcorner 0\ncellsize 30\n", next = 0
+  for count in lines {
+    text.add(List.filled_by(count, index => "{next + index}").join(space) + line_end)
+    next += count
+  }
+
+  text
+}
+
+test "heights in ncols lines of nrows are refused, and any other wrapping is read in order" (
+  columns: FewCells,
+  rows: FewCells,
+  moved_ends: List<u8>,
+) {
+  // The lines start out even, and then up to two of their ends are added or taken away.
+  count = columns * rows
+  length = each(columns, rows, count)
+  var ends_line = List.filled_by(count, index => (index + 1) % length == 0)
+  for at in moved_ends.first_items(each(0, 1, 2)) {
+    ends_line[Int(at) % count] = not ends_line[Int(at) % count]
+  }
+
+  var lines = List<Int>(), start = 0
+  for index in 0..count {
+    if ends_line[index] or index + 1 == count {
+      lines.push(index + 1 - start)
+      start = index + 1
+    }
+  }
+
+  (line_end, space) = each(("\n", " "), ("\r", "\u{b}"), (" \r\n", "\t\u{c}"), ("\n \n\n ", " "))
+  text = wrapped(columns, rows, lines, line_end, space)
+  file = each(text, Text(text.trim_end()))
+  if lines == List.filled(columns, rows) and columns != rows and columns > 1 and rows > 1 {
+    expect refusal(file)
+      == "3: ncols and nrows look swapped: the heights are in {columns} lines of {rows}"
+  } else {
+    expect heights_of(file) == List.filled_by(count, index => F64(index))
+  }
+}
+
+test "a swapped file with another mistake is refused for that one" {
+  (right, wrong, expected) = each(
+    ("5\n", "x\n", `9: "x" isn't a number`),
+    ("5\n", "1e5\n", `9: "1e5" isn't a height from -1,000 to 10,000 meters`),
+    ("5\n", "5\n6 7\n", `10: "6" comes after the last of the 3 x 2 heights`),
+    ("30", "0", "6: cellsize is under 0.1 meters. Degrees must be converted to meters"),
+    (
+      "0 1\n2 3\n4 5",
+      "NODATA_value 7\n7 7\n7 7\n7 7",
+      "7: nodata_value equals every height, so the file is all holes",
+    ),
+  )
+  expect refusal(wrapped(3, 2, [2, 2, 2]).replace(right, wrong)) == expected
+}
