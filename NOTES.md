@@ -37,6 +37,7 @@
 - The spec gives no limits. To keep the arithmetic finite, a side is at most 1,000,000 cells, a cell size or ridge spacing is from 0.1 to 1,000,000 m, an antenna's height or the relief is from 0 to 100,000 m, and a frequency is from 3 kHz to 3 THz.
 - The map replaces any file of that name but the elevation file, and is written before the table. If it can't be, nothing is printed.
 - An elevation file's header gives each key once, and a corner or a center for each axis, but not both. Any other key is refused. Blank lines and a byte-order mark are skipped, and a line may end with LF, CR LF or CR.
+- A file that looks swapped and has another mistake is refused for that mistake.
 - `ncols` and `nrows` may be written as any whole number, such as `6.0` or `1e3`.
 - A height is compared with `NODATA_value` as a 64-bit float, to about 16 digits, or exactly if it's too large for one. `NODATA_value nan` is refused.
 - A run whose standard output leads to the elevation file, as with `>> hills.asc`, is refused. What else the shell's redirections do to that file is the user's affair.

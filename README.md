@@ -82,6 +82,8 @@ School  Farm    0.14 km  clear    3,3         0.08 km  6.9 m  3.4 m     203.5%
 
 The header has a key and a number on each line, in any order and letter case. `xllcorner` and `yllcorner` give the grid's south-west corner, or `xllcenter` and `yllcenter` the center of the cell there. `NODATA_value` is optional. Exactly `ncols` x `nrows` heights follow, north row first and west to east, from -1,000 to 10,000. **Everything is in meters,** so convert a grid that's in degrees first, for example to UTM. A malformed file is refused, with its line and what's wrong.
 
+Rows may wrap anywhere, but a file is refused if its heights lie in exactly `ncols` lines of `nrows` each, where those two differ and both are above 1, since they look swapped. Blank lines don't count. **A swap is only caught in this shape,** and is otherwise read as scrambled ground.
+
 The file sets the map's size and cell size, so `--width`, `--height`, `--cell-size` and the hills' settings are refused with it. So is a map that would overwrite it.
 
 A site may be given by its cell, or in the file's coordinates, as School is. It then stands at the center of the cell that holds that point. A point on a border belongs to the cell east or north of it.

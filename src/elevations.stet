@@ -27,6 +27,7 @@ pub fn parse(bytes: [u8]) -> Elevations {
   }
 
   no_data = header.entries.get(:no_data).map(entry => NoData.of(entry.number))
+  heights_start = words.end
   ground = Terrain.in_order(grid, cell_size, index => {
     word = words.next()
       else fail words.error("the file ends after {index} of its {size_text(grid)} heights")
@@ -43,7 +44,25 @@ pub fn parse(bytes: [u8]) -> Elevations {
     fail header.get(:no_data).error("equals every height, so the file is all holes")
   }
 
+  // This comes last, since it counts on the file having the right number of heights.
+  if looks_swapped(grid, Words { ..words, end: heights_start }) {
+    shape = "{grid.width} lines of {grid.height}"
+    fail header.get(:columns).error("and nrows look swapped: the heights are in {shape}")
+  }
+
   Elevations { terrain: ground, frame }
+}
+
+// Rows may wrap anywhere, so a swap only shows if every line is as long as a column. A single row
+// or column is often written the other way.
+fn looks_swapped(grid: Grid, take heights: Words) -> Bool {
+  if grid.width == grid.height or grid.width == 1 or grid.height == 1 { return false }
+  for count in 1..grid.cell_count() {
+    _ = heights.next()
+    if heights.is_line_end_next() != (count % grid.height == 0) { return false }
+  }
+
+  true
 }
 
 fn size_text(grid: Grid) -> Text { "{grid.width} x {grid.height}" }
@@ -158,6 +177,10 @@ fn Words.next_start(self) -> Size { @bytes.skip(@end, white_space) }
 
 fn Words.is_letter_next(self) -> Bool { @bytes.get(@next_start()) is some(b) and b.is_letter() }
 
+fn Words.is_line_end_next(self) -> Bool {
+  @bytes[@end..@next_start()].find_in(line_ends) is not none
+}
+
 fn Words.next(edit self) -> [u8]? {
   start = @next_start()
   if start == @bytes.size { return none }
@@ -170,7 +193,7 @@ fn Words.next_line(edit self) -> List<[u8]> {
   var line = List<[u8]>()
   while @next() is some(word) {
     line.push(word)
-    if @bytes[@end..@next_start()].find_in(line_ends) is not none { break }
+    if @is_line_end_next() { break }
   }
 
   line
