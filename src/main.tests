@@ -765,12 +765,13 @@ test "--masts works on generated hills" with scenarios {
   expect_report(options, "-t Knob,2,2,6 -r Farm,0,6,5", expected)
 }
 
-test "a blocked link across a hole has no figure, and an unknown link has no row" with scenarios {
+test "a blocked link across a hole has unknown masts, and an unknown link has no row"
+    with scenarios {
   file = "ncols 5\nnrows 1\nxllcorner 0\nyllcorner 0\ncellsize 200\nNODATA_value 9\n0 40 0 9 0\n"
   expected = """
     From  To  From's antenna  To's antenna
     a     b           72.1 m        72.1 m
-    a     c             none          none
+    a     c          unknown       unknown
 
     """
   with_tool(() => {
@@ -961,4 +962,55 @@ test "a file that's wrapped unevenly into ncols lines is read" with scenarios {
     """
   file = "{four_by_three}0 0 0\n0 50 50\n50 50 0 0\n0 0\n"
   expect_file_report(file, "-f 915 -t A,2,0,12 -r B,2,2,9", expected)
+}
+
+const five_with_holes = "ncols 5\nxllcorner 0\nyllcorner 0\nNODATA_value -9999\n"
+
+test "a hole behind the ridge that blocks a link makes its masts unknown" with scenarios {
+  expected = """
+    Terrain: 5 x 1 cells of 100 m, highest at 1,0 (21.0 m)
+    Coverage at 10 m above the ground: 40.0% clear, 0.0% partially obstructed, 40.0% blocked, 20.0% unknown
+
+    #  Site  Role         Cell  Ground  Antenna
+    1  A     transmitter  0,0    0.0 m   20.0 m
+    2  B     receiver     4,0    0.0 m   20.0 m
+
+    Links at 915 MHz, which need 60% of the first Fresnel zone:
+    From  To   Length  Class    Worst cell       At     Gap   Zone  Clearance
+    A     B   0.40 km  blocked  1,0         0.10 km  -1.0 m  5.0 m     -20.3%
+
+    Heights for a clear link, raising one end only:
+    From  To  From's antenna  To's antenna
+    A     B          unknown       unknown
+
+    """
+  file = "{five_with_holes}nrows 1\ncellsize 100\n0\n21\n-9999\n0\n0\n"
+  expect_file_report(file, "-f 915 -t A,0,0,20 -r B,4,0,20 --masts", expected)
+}
+
+test "none is kept for a path that misses the file's holes" with scenarios {
+  expected = """
+    Terrain: 5 x 3 cells of 5000 m, highest at 1,0 (80.0 m)
+    Coverage at 10 m above the ground: 6.7% clear, 40.0% partially obstructed, 46.7% blocked, 6.7% unknown
+
+    #  Site   Role         Cell  Ground  Antenna
+    1  Tower  transmitter  0,0    0.0 m   40.0 m
+    2  Truck  receiver     0,2    0.0 m    0.0 m
+    3  Farm   receiver     4,0    0.0 m   10.0 m
+
+    Links at 50 MHz, which need 60% of the first Fresnel zone:
+    From   To       Length  Class                 Worst cell        At      Gap     Zone  Clearance
+    Tower  Truck  10.00 km  partially obstructed  0,2         10.00 km    0.0 m    0.2 m       0.0%
+    Tower  Farm   20.00 km  blocked               1,0          5.00 km  -51.9 m  149.9 m     -34.7%
+    Truck  Farm   22.36 km  blocked               1,2          5.99 km   -3.1 m  162.2 m      -2.0%
+
+    Heights for a clear link, raising one end only:
+    From   To     From's antenna  To's antenna
+    Tower  Truck            none       139.5 m
+    Tower  Farm          unknown       unknown
+    Truck  Farm         1235.9 m          none
+
+    """
+  file = "{five_with_holes}nrows 3\ncellsize 5000\n0 80 -9999 0 0\n0 0 0 0 0\n0 0 0 0 0\n"
+  expect_file_report(file, "-f 50 -t Tower,0,0,40 -r Truck,0,2,0 -r Farm,4,0,10 --masts", expected)
 }
