@@ -339,7 +339,7 @@ spec fn Link.is_sight_line_open(self) -> Bool {
     }
 }
 
-spec fn Link.is_all_known(self) -> Bool {
+pub spec fn Link.is_all_known(self) -> Bool {
   every step in 0..@span_count() { @is_known(step) }
 }
 

@@ -14,9 +14,13 @@ const tallest = 1_000_000
 // Dividing gives the same float as reading the height's decimals. Multiplying by 0.1 wouldn't.
 pub fn to_meters(tenths: Tenths) -> Height { F64(tenths) / 10.0 }
 
-// Each height makes the link clear while the other end keeps its own. It's none if no height does,
-// which is always so across a hole.
-pub data Advice { from: Site, to: Site, from_height: Tenths?, to_height: Tenths? }
+// What one end of a link needs, while the other keeps its own height.
+pub type Mast =
+  | height(Tenths)  // The least that makes the link clear.
+  | hopeless        // The ground is all known, and no height will do.
+  | unknown         // Some of the ground is unknown, so nobody can say.
+
+pub data Advice { from: Site, to: Site, from_mast: Mast, to_mast: Mast }
 
 // Returns advice for each hop that's blocked or partially obstructed, in order.
 pub fn advise_all(area: Survey, hops: [Hop]) -> List<Advice> {
@@ -36,26 +40,33 @@ fn advise(area: Survey, from: Site, to: Site) -> Advice {
   claim identical(result.from, from) and identical(result.to, to)
 
   // With its figure, a site has a clear link in the table. With a tenth of a meter less, it hasn't.
-  claim if result.from_height is some(tenths) {
+  claim if result.from_mast is :height(tenths) {
     area.hop(with_mast(from, tenths), to).class == :clear
       and if tenths > 0 { area.hop(with_mast(from, tenths - 1), to).class != :clear }
   }
 
-  claim if result.to_height is some(tenths) {
+  claim if result.to_mast is :height(tenths) {
     area.hop(from, with_mast(to, tenths)).class == :clear
       and if tenths > 0 { area.hop(from, with_mast(to, tenths - 1)).class != :clear }
   }
 
   // There's a figure exactly when 100,000 m would do.
-  claim (result.from_height is none) == (area.hop(with_mast(from, 1_000_000), to).class != :clear)
-  claim (result.to_height is none) == (area.hop(from, with_mast(to, 1_000_000)).class != :clear)
+  claim (result.from_mast is :height(_))
+    == (area.hop(with_mast(from, 1_000_000), to).class == :clear)
+  claim (result.to_mast is :height(_)) == (area.hop(from, with_mast(to, 1_000_000)).class == :clear)
+
+  // Both ends are unknown if any of the path's ground is, and otherwise neither is.
+  claim if Link(area.terrain, from.antenna, to.antenna, area.radio.frequency) returns path {
+    (result.from_mast is :unknown) == not path.is_all_known()
+      and (result.to_mast is :unknown) == not path.is_all_known()
+  }
 
   (start, end) = (from.antenna, to.antenna)
   Advice {
     from,
     to,
-    from_height: least_height(height => is_clear(area, Antenna { ..start, height }, end)),
-    to_height: least_height(height => is_clear(area, start, Antenna { ..end, height })),
+    from_mast: least_height(height => is_clear(area, Antenna { ..start, height }, end)),
+    to_mast: least_height(height => is_clear(area, start, Antenna { ..end, height })),
   }
 }
 
@@ -66,13 +77,14 @@ fn is_clear(area: Survey, from: Antenna, to: Antenna) -> Bool {
 
 // Raising an antenna lifts the sight line all along the path, and leaves the zone's radius alone.
 // So every height above one that's enough is enough too, and the search can halve its range.
-fn least_height(is_enough: pure fn(Height) -> Bool) -> Tenths? {
-  claim (result is none) == not is_enough(to_meters(tallest))
-  claim if result is some(tenths) {
+fn least_height(is_enough: pure fn(Height) -> Bool) -> Mast {
+  claim result is not :unknown
+  claim (result is :hopeless) == not is_enough(to_meters(tallest))
+  claim if result is :height(tenths) {
     is_enough(to_meters(tenths)) and if tenths > 0 { not is_enough(to_meters(tenths - 1)) }
   }
 
-  if not is_enough(to_meters(tallest)) { return none }
+  if not is_enough(to_meters(tallest)) { return :hopeless }
 
   var too_low = -1, enough = tallest
   while enough - too_low > 1 {
@@ -83,11 +95,11 @@ fn least_height(is_enough: pure fn(Height) -> Bool) -> Tenths? {
     if is_enough(to_meters(middle)) { enough = middle } else { too_low = middle }
   }
 
-  enough
+  :height(enough)
 }
 
-// Nobody is sent up a mast for a link whose ground may hide a hill.
-pub proof fn no_height_is_advised_across_a_hole(
+// Nobody is sent up a mast, or told to give up, for a link whose ground hasn't all been surveyed.
+pub proof fn masts_are_unknown_across_a_hole(
   area: Survey,
   from: Site,
   to: Site,
@@ -102,7 +114,7 @@ pub proof fn no_height_is_advised_across_a_hole(
   require area.terrain.grid.has(cell), area.terrain.is_hole(cell)
 
   claim if advise(area, from, to) returns advice {
-    advice.from_height is none and advice.to_height is none
+    advice.from_mast is :unknown and advice.to_mast is :unknown
   }
 
   spec (start, end) = (from.antenna, to.antenna)

@@ -4,11 +4,11 @@ import ./terrain { Percent, Terrain }
 
 test "the search rounds up to a tenth, from the ground to the limit" {
   (needed, tenths) = each((0.0, 0), (0.01, 1), (0.3, 3), (20.81, 209), (100_000.0, 1_000_000))
-  expect least_height(height => height >= needed) == tenths
+  expect least_height(height => height >= needed) == :height(tenths)
 }
 
 test "no height over the limit is advised" {
-  expect least_height(height => height > 100_000.0) is none
+  expect least_height(height => height > 100_000.0) is :hopeless
 }
 
 // In a list of heights, this stands for a hole.
@@ -28,8 +28,8 @@ fn station(name: Text, x: Int, height: Height) -> Site {
   Site { name, role: :receiver, antenna: Antenna { cell: Cell { x, y: 0 }, height } }
 }
 
-fn figures(area: Survey) -> List<(Tenths?, Tenths?)> {
-  advise_all(area, area.hops()).map(advice => (advice.from_height, advice.to_height))
+fn figures(area: Survey) -> List<(Mast, Mast)> {
+  advise_all(area, area.hops()).map(advice => (advice.from_mast, advice.to_mast))
 }
 
 // The wavelength is 1 m.
@@ -38,16 +38,17 @@ const one_meter = Radio { frequency: 299.792458, required: 60.0 }
 test "a hill in the middle takes twice its shortfall at either end" {
   // The zone's radius is 10 m at the hill, and the bulge is 2 mm. So the sight line has to pass at
   // 31.002 m, where it's now at 20.
-  expect figures(strip([0.0, 25.0, 0.0], 200.0, 15.0, 25.0, one_meter)) == [(371, 471)]
+  expect figures(strip([0.0, 25.0, 0.0], 200.0, 15.0, 25.0, one_meter))
+    == [(:height(371), :height(471))]
 }
 
 test "a clear or unknown link gets no advice" {
   expect figures(strip([0.0, each(0.0, nodata), 0.0], 200.0, 20.0, 20.0, one_meter)).is_empty()
 }
 
-test "no mast clears a blocked link that crosses a hole" {
+test "nobody knows what mast clears a blocked link that crosses a hole" {
   expect figures(strip([0.0, 21.0, nodata, 0.0, 0.0], 200.0, 20.0, 20.0, one_meter))
-    == [(none, none)]
+    == [(:unknown, :unknown)]
 }
 
 // A plain version from the textbook, which solves for a height and never tries one. This is what
@@ -85,11 +86,11 @@ fn model_height(ground: [F64], cell_size: F64, other: Height, radio: Radio) -> F
 }
 
 // The millimeter allows for the model's rounding.
-fn expect_rounded_up(figure: Tenths?, needed: F64) {
-  if figure is some(tenths) {
+fn expect_rounded_up(figure: Mast, needed: F64) {
+  if figure is :height(tenths) {
     expect needed - 0.001 <= to_meters(tenths) <= needed + 0.101
   } else {
-    expect needed > 100_000.0 - 0.001
+    expect figure is :hopeless and needed > 100_000.0 - 0.001
   }
 }
 
@@ -108,6 +109,6 @@ test "each figure is the height that the textbook gives, rounded up" (
   (start, end) = (F64(from) / 8.0, F64(to) / 8.0)
   area = strip(ground, cell_size, start, end, radio)
   advice = advise(area, area.sites[0], area.sites[1])
-  expect_rounded_up(advice.from_height, model_height(ground, cell_size, end, radio))
-  expect_rounded_up(advice.to_height, model_height(ground.reversed(), cell_size, start, radio))
+  expect_rounded_up(advice.from_mast, model_height(ground, cell_size, end, radio))
+  expect_rounded_up(advice.to_mast, model_height(ground.reversed(), cell_size, start, radio))
 }

@@ -3,7 +3,7 @@ import unicode
 import ./coverage { Coverage }
 import ./grid { Cell }
 import ./link { Class }
-import ./masts { Advice, Tenths }
+import ./masts { Advice, Mast }
 import ./survey { Hop, Survey }
 
 pub fn terrain_summary(survey: Survey) -> Text {
@@ -79,15 +79,19 @@ fn link_row(hop: Hop) -> List<Text> {
 pub fn mast_table(advice: [Advice]) -> Text {
   var rows: List<List<Text>> = [["From", "To", "From's antenna", "To's antenna"]]
   for row in advice {
-    rows.push([row.from.name, row.to.name, mast_text(row.from_height), mast_text(row.to_height)])
+    rows.push([row.from.name, row.to.name, mast_text(row.from_mast), mast_text(row.to_mast)])
   }
 
   "Heights for a clear link, raising one end only:\n"
     + unicode.format_table(rows, [:left, :left, :right, :right])
 }
 
-fn mast_text(height: Tenths?) -> Text {
-  if height is some(tenths) { meters(masts.to_meters(tenths)) } else { "none" }
+fn mast_text(mast: Mast) -> Text {
+  match mast {
+    :height(tenths) => meters(masts.to_meters(tenths))
+    :hopeless => "none"
+    :unknown => "unknown"
+  }
 }
 
 fn cell_text(cell: Cell) -> Text { "{cell.x},{cell.y}" }

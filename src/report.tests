@@ -1,3 +1,3 @@
-test "a printed mast reads back as exactly the height that was tried" (tenths: Tenths) {
-  expect mast_text(tenths).strip_suffix(" m")?.to_float() == masts.to_meters(tenths)
+test "a printed mast reads back as exactly the height that was tried" (tenths: masts.Tenths) {
+  expect mast_text(:height(tenths)).strip_suffix(" m")?.to_float() == masts.to_meters(tenths)
 }
