@@ -1,7 +1,7 @@
 # Notes
 
 ## Open questions
-- What should `--masts` print for a blocked link that also crosses a hole? A mast can lift it over the known ground, but it's then unknown, and never clear (rule 9). A printed height has to make its link clear (rule 13), so the link has its row, with `none` for both ends. That looks the same as a link that 100,000 m wouldn't fix.
+None.
 
 ## Rules that must always hold
 1. A profile runs from the transmitter's cell to the target's cell, and each cell is next to the one before it.
@@ -19,6 +19,7 @@
 13. If a site is given the height that `--masts` prints for it, that link is clear. With a tenth of a meter less, it isn't.
 14. Asking for masts changes nothing in the map or in the rest of the report.
 15. No option's value is silently replaced by another.
+16. `none` is never printed as the mast for a path with unknown ground.
 
 ## Other rules
 - The spec's "lower clearance percentage" is a path's own clearance.
@@ -46,4 +47,4 @@
 - A site's coordinates end in a capital E and N, in that order. Borders are found from the decimals as they're written, with no rounding, except that a number too near 0 for a float is 0. The map's west and south edges are on it, and its east and north edges aren't.
 - The highest cell is never a hole. Beside a hole, a cell is shaded as at the map's edge, and a hole is shaded as level ground.
 - The map's ground gets paler from sea level up, or from its lowest cell if that's below the sea.
-- `--masts` has a row for each blocked or partially obstructed link, and none for an unknown one. Each figure is for that link alone, so a site may have a different one in each row.
+- `--masts` has a row for each blocked or partially obstructed link, and no row for an unknown one. Each figure is for that link alone, so a site may have a different one in each row.

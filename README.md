@@ -107,7 +107,7 @@ School  Farm           288.3 m       646.9 m
 
 Each figure is the least height above the ground, in whole tenths of a meter, that makes the link clear while the other end stays as it is. It's the antenna's whole height, and not what to add, and it follows `--clearance` and the frequency. So School reaches Knob with a 20.9 m antenna of its own, or with 90.1 m at Knob.
 
-The figure is `none` if no height up to 100,000 m will do. That's always so for a blocked link that also crosses a hole, since a mast could only make it unknown. If no link is blocked or partially obstructed, the section is left out.
+The figure is `none` if the path's ground is all known, and no height up to 100,000 m will do. A blocked link with any unknown ground has `unknown` at both ends, since it needs a survey before anyone can say. A link whose class is unknown has no row. If no link is blocked or partially obstructed, the section is left out.
 
 ## What's proved
 A link is judged at a set of **tested points** on its known ground: one where it passes each cell between its ends, and the worst that's found in each piece of the path from one cell to the next. The rules below about clear and blocked links are proved for those points. That each point's clearance is right, and that no worse point is missed, is only tested. So are reading the input, and printing and drawing the answers.
@@ -143,7 +143,7 @@ Working out a link's class and worst point always ends, never panics, and gives 
 **Masts**
 - The advice has each blocked or partially obstructed link once, in the table's order, and no other.
 - If a site is given its figure and the other end is left alone, their link is clear. With a tenth of a meter less, it isn't.
-- A figure is `none` exactly when 100,000 m doesn't make the link clear. A link across a hole has `none` at both ends.
+- An end has a height exactly when 100,000 m there makes the link clear. Both ends are `unknown` exactly when some of the path's ground is unknown, so `none` is only for a path whose ground is all known.
 - Advice only adds to the end of the report. It's only worked out with `--masts`, and after the map has been written.
 
 ## What's only tested
@@ -154,7 +154,7 @@ Working out a link's class and worst point always ends, never panics, and gives 
 - That the elevation file is unchanged when the map or the report would go to it by a link, another path or a descriptor.
 - The worst point's distance, gap, zone and cell.
 - That a taller antenna is never worse, and so that a mast's figure is the least of all heights, and `none` means that no height will do. The figures are compared with a plain version that solves for the height.
-- That each figure is printed in its own column, and reads back as the height that was tried. Also that whole runs with and without `--masts` give the same map, and the same report up to that section.
+- That each figure, `none` or `unknown` is printed as it was found, in its own column, and that a figure reads back as the height that was tried. Also that whole runs with and without `--masts` give the same map, and the same report up to that section.
 - That the sites come from `-t` and `-r` as given, and that the coverage, links and mast advice that are proved above are the ones that get drawn and printed.
 - That no option's value is replaced by another. Each option in `--help` is given twice, in each spelling.
 - The terrain, reading the options and each site's text, the printed table, the map's colors, what the marks look like and where they go, the PPM header's text, and that the encoded bytes are what's saved or piped, with none of the report.

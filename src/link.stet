@@ -343,6 +343,19 @@ pub spec fn Link.is_all_known(self) -> Bool {
   every step in 0..@span_count() { @is_known(step) }
 }
 
+// A blocked link may have unknown ground too, which its class doesn't show.
+pub fn Link.has_unknown_ground(self) -> Bool {
+  claim never panics
+  claim terminates
+  claim result == not @is_all_known()
+
+  for step in 0..@span_count() {
+    if not @is_known(step) { return true }
+  }
+
+  false
+}
+
 spec fn Link.has_terrain_in_zone(self, required: Percent) -> Bool {
   any index in 0..@span_count() { @is_span_known(index) and @span_clearance(index) < required }
 }
@@ -478,9 +491,17 @@ pub proof fn no_link_is_open_across_a_hole(
 ) {
   require step <= link.profile.steps(), link.profile.has_share(cell, step)
   require link.terrain.grid.has(cell), link.terrain.is_hole(cell)
+  claim not link.is_all_known()
   claim if link.class(required) returns class { class == :unknown or class == :blocked }
 
   profile.only_a_crossings_cells_have_a_share(link.profile, step, cell)
+}
+
+// The antennas' heights have no say in which ground is known.
+pub proof fn no_height_clears_unknown_ground(link: Link, raised: Link, required: Percent) {
+  require identical(raised.terrain, link.terrain), raised.profile == link.profile
+  require not link.is_all_known()
+  claim raised.class(required) != :clear
 }
 
 // So the claims about known ground cover all of a path that no hole has a share in.

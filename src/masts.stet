@@ -62,6 +62,19 @@ fn advise(area: Survey, from: Site, to: Site) -> Advice {
   }
 
   (start, end) = (from.antenna, to.antenna)
+  direct = Link(area.terrain, start, end, area.radio.frequency)
+  if direct.has_unknown_ground() {
+    proof {
+      spec (frequency, required) = (area.radio.frequency, area.radio.required)
+      spec from_raised = Link(area.terrain, with_mast(from, tallest).antenna, end, frequency)
+      spec to_raised = Link(area.terrain, start, with_mast(to, tallest).antenna, frequency)
+      link.no_height_clears_unknown_ground(direct, from_raised, required)
+      link.no_height_clears_unknown_ground(direct, to_raised, required)
+    }
+
+    return Advice { from, to, from_mast: :unknown, to_mast: :unknown }
+  }
+
   Advice {
     from,
     to,
@@ -117,14 +130,7 @@ pub proof fn masts_are_unknown_across_a_hole(
     advice.from_mast is :unknown and advice.to_mast is :unknown
   }
 
-  spec (start, end) = (from.antenna, to.antenna)
-  spec height = to_meters(tallest)
-  spec (frequency, required) = (area.radio.frequency, area.radio.required)
-  if Link(area.terrain, Antenna { ..start, height }, end, frequency) returns raised {
-    link.no_link_is_open_across_a_hole(raised, required, step, cell)
-  }
-
-  if Link(area.terrain, start, Antenna { ..end, height }, frequency) returns raised {
-    link.no_link_is_open_across_a_hole(raised, required, step, cell)
+  if Link(area.terrain, from.antenna, to.antenna, area.radio.frequency) returns direct {
+    link.no_link_is_open_across_a_hole(direct, area.radio.required, step, cell)
   }
 }
