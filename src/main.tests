@@ -1014,3 +1014,35 @@ test "none is kept for a path that misses the file's holes" with scenarios {
   file = "{five_with_holes}nrows 3\ncellsize 5000\n0 80 -9999 0 0\n0 0 0 0 0\n0 0 0 0 0\n"
   expect_file_report(file, "-f 50 -t Tower,0,0,40 -r Truck,0,2,0 -r Farm,4,0,10 --masts", expected)
 }
+
+test "a number with crosses on every side goes where it hides none" with scenarios {
+  expected = """
+    Terrain: 120 x 90 cells of 30 m, highest at 0,0 (0.0 m)
+    Coverage at 10 m above the ground: 100.0% clear, 0.0% partially obstructed, 0.0% blocked
+
+    #  Site  Role         Cell    Ground  Antenna
+    1  A     transmitter  84,24    0.0 m   10.0 m
+    2  B     receiver     114,87   0.0 m    3.0 m
+    3  C     receiver     21,2     0.0 m    2.0 m
+    4  D     receiver     8,25     0.0 m    5.0 m
+
+    Links at 915 MHz, which need 60% of the first Fresnel zone:
+    From  To   Length  Class                 Worst cell       At    Gap    Zone  Clearance
+    A     B   2.09 km  partially obstructed  107,72      1.61 km  4.6 m  11.1 m      41.4%
+    A     C   2.00 km  partially obstructed  32,6        1.66 km  3.3 m   9.6 m      34.5%
+    A     D   2.28 km  partially obstructed  33,25       1.52 km  6.6 m  12.9 m      51.2%
+    B     C   3.78 km  partially obstructed  59,37       2.24 km  2.2 m  17.3 m      12.7%
+    B     D   3.68 km  partially obstructed  74,64       1.40 km  3.6 m  16.9 m      21.1%
+    C     D   0.79 km  partially obstructed  17,9        0.23 km  2.9 m   7.3 m      39.1%
+
+    """
+  area = "-o map.ppm -f 915 --width 120 --height 90 --relief 0"
+  sites = "-t A,84,24,10 -r B,114,87,3 -r C,21,2,2 -r D,8,25,5"
+  with_tool(() => {
+    expect run_command("{area} {sites}") == CommandResult { stdout: expected }
+
+    // A whole cross has 33 red pixels in its square of 7 x 7.
+    square = List.filled_by(49, index => map_pixel(29 + index % 7, 3 + index / 7, 120, 90))
+    expect square.count(pixel => pixel == [214, 24, 40]) == 33
+  })
+}
