@@ -264,3 +264,73 @@ test "a number doesn't hide a worst point near its site" (east: Shift, south: Sh
     }
   }
 }
+
+type Nudge = Int where -8 <= it <= 8
+data Offset { east: Nudge, south: Nudge }
+
+const crowded = Grid { width: 44, height: 40 }
+
+// Returns a link from `end` to itself, so that it has one dash there, and its cross at x and y.
+fn crossed_hop(end: Site, x: Int, y: Int) -> Hop {
+  cell = Cell { x: x.clamp(0, crowded.width - 1), y: y.clamp(0, crowded.height - 1) }
+  worst = Point { cell, distance: 1.0, gap: 1.0, zone_radius: 1.0, clearance: 1.0 }
+  Hop { from: end, to: end, length: 1.0, class: :partial, worst }
+}
+
+// Returns the pixels that drawing a number here would change.
+fn changed_by(image: Image, shape: [Text], place: Area) -> List<Cell> {
+  var after = copy image
+  stamp(edit after, shape, place, paper, ink)
+  List
+    .filled_by(image.grid.cell_count(), index => image.grid.cell_at(index))
+    .filter(cell => after.pixel(cell) != image.pixel(cell))
+}
+
+// What's hidden is found by drawing, and not from the shapes.
+test "a number hides no cross if any place is free, nearest to its site, and hides none" (
+  pin: Pin,
+  neighbor: Pin?,
+  offsets: [Offset; 8],
+) {
+  // Sites that are off the picture come first, so that the numbers may have two digits.
+  away = station(500, 500)
+  first = each(0, 9)
+  var sites = List.filled(first, away) + [pin.site(crowded)]
+  if neighbor is some(other) { sites.push(other.site(crowded)) }
+
+  // There's a cross on or near each of one number's places. A dash is red too, but may be covered.
+  var hops = List<Hop>(), dashed = List<Hop>()
+  for index, place in number_places(number_shape(first + 1), sites[first].antenna.cell, crowded) {
+    (x, y) = (place.left + place.width / 2, place.top + place.height / 2)
+    Offset { east, south } = offsets[index]
+    hops.push(crossed_hop(away, x + east, y + south))
+    dashed.push(crossed_hop(station(x, y), x + east, y + south))
+  }
+
+  (crosses, image) = (marked(crowded, [], hops), marked(crowded, sites, dashed))
+  var taken = sites.map(one => {
+    Area.around(
+      if one.role == :transmitter { tower } else { dot },
+      one.antenna.cell.x,
+      one.antenna.cell.y,
+    )
+  })
+
+  for index, one in sites {
+    (shape, home) = (number_shape(index + 1), one.antenna.cell)
+    free = number_places(shape, home, crowded).filter(place => not place.crowds(taken))
+    harmless = free.filter(place => {
+      changed_by(crosses, shape, place).all(cell => crosses.pixel(cell) != warning)
+    })
+
+    drawn = free.first_where(place => changed_by(image, shape, place).is_empty())
+    expect (drawn is none) == free.is_empty()
+    if drawn is some(place) {
+      if harmless.any(other => not other.is_ambiguous(home, sites)) {
+        expect harmless.has(place) and not place.is_ambiguous(home, sites)
+      }
+
+      taken.push(place)
+    }
+  }
+}
