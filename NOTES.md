@@ -20,6 +20,7 @@ None.
 14. Asking for masts changes nothing in the map or in the rest of the report.
 15. No option's value is silently replaced by another.
 16. `none` is never printed as the mast for a path with unknown ground.
+17. If any of a site's number's eight places is free, nearest to its own site, and hides no cross, the number hides none.
 
 ## Other rules
 - The spec's "lower clearance percentage" is a path's own clearance.
@@ -32,7 +33,8 @@ None.
 - If points tie for the worst, the one nearest the first site is named.
 - The table rounds a clearance down, to a tenth of a percent. No digits are added where rounding misleads, so a partially obstructed link can show 0.0%.
 - Transmitters are listed before receivers. Each name has to be different, and can't be empty or have a comma. Names are compared byte by byte.
-- A site's number goes to its right, or else left, below, above or at a corner. It's always whole, and never covers a site's mark or another number, so it's left off if there's no such place. Where there's a choice, it's nearer to its own site than to any other, and covers no cross.
+- A site's number goes to its right, or else left, below, above or at a corner. It's always whole, and never covers a site's mark or another number, so it's left off if there's no such place. Where there's a choice, it's nearer to its own site than to any other, and then keeps 3 pixels from every cross. If no free place is nearest to its site, it may hide a cross.
+- A number hides a cross if it or its outline covers one of the cross's red pixels that would show. The cross's white outline doesn't count.
 - With no transmitter, every cell but a hole is blocked, and links between receivers are still listed.
 - Generated terrain is laid out in meters from the top left, so a larger map extends the same hills, and smaller cells show them in more detail.
 - The spec gives no limits. To keep the arithmetic finite, a side is at most 1,000,000 cells, a cell size or ridge spacing is from 0.1 to 1,000,000 m, an antenna's height or the relief is from 0 to 100,000 m, and a frequency is from 3 kHz to 3 THz.

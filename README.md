@@ -157,6 +157,7 @@ Working out a link's class and worst point always ends, never panics, and gives 
 - That each figure, `none` or `unknown` is printed as it was found, in its own column, and that a figure reads back as the height that was tried. Also that whole runs with and without `--masts` give the same map, and the same report up to that section.
 - That the sites come from `-t` and `-r` as given, and that the coverage, links and mast advice that are proved above are the ones that get drawn and printed.
 - That no option's value is replaced by another. Each option in `--help` is given twice, in each spelling.
+- That a site's number hides no cross if any of its eight places is free, nearest to its own site, and hides none.
 - The terrain, reading the options and each site's text, the printed table, the map's colors, what the marks look like and where they go, the PPM header's text, and that the encoded bytes are what's saved or piped, with none of the report.
 - The four examples above, which test/readme.sh runs as they're written here.
 

@@ -11,6 +11,7 @@ const warning = Pixel { red: 214, green: 24, blue: 40 }
 
 // In pixels.
 const dash_length = 6
+const outline_width = 1
 const number_distance = 9  // From a site's cell to the near edge of its number.
 const number_spacing = 3   // Around a number. With less, two numbers would read as one.
 
@@ -66,6 +67,31 @@ fn Area.crowds(self, others: [Area]) -> Bool {
   })
 }
 
+// Returns true if a number here would cover any red in a cross's square, which the two can share
+// without that. A cross's outline fills the rest of its square, so no dash shows there.
+fn Area.hides_cross(self, number: [Text], square: Area, image: Image) -> Bool {
+  if not @crowds([square]) { return false }
+
+  for y in max(square.top, 0)..min(square.top + square.height, image.grid.height) {
+    for x in max(square.left, 0)..min(square.left + square.width, image.grid.width) {
+      if image.pixel(Cell { x, y }) == warning and @covers(number, x, y) { return true }
+    }
+  }
+
+  false
+}
+
+// Returns true if the shape or its outline, drawn here, would cover this pixel.
+fn Area.covers(self, shape: [Text], x: Int, y: Int) -> Bool {
+  for down in -outline_width..=outline_width {
+    for across in -outline_width..=outline_width {
+      if shape.get(y + down - @top)?.get(x + across - @left) == '#' { return true }
+    }
+  }
+
+  false
+}
+
 // Returns true if a number here is as near to a site in another cell as it is to its own.
 fn Area.is_ambiguous(self, home: Cell, sites: [Site]) -> Bool {
   sites.any(other => {
@@ -119,7 +145,14 @@ pub fn draw(edit image: Image, sites: [Site], hops: [Hop]) {
     shape = number_shape(index + 1)
     home = site.antenna.cell
     free = number_places(shape, home, image.grid).filter(place => not place.crowds(taken))
-    best = free.min_by(place => (place.is_ambiguous(home, sites), place.crowds(crosses)))
+
+    // The best place is nearest to its own site. Of such places, it's one that hides no cross, and
+    // then one with room around it.
+    best = free.min_by(place => {
+      is_ambiguous = place.is_ambiguous(home, sites)
+      hides = not is_ambiguous and crosses.any(square => place.hides_cross(shape, square, image))
+      (is_ambiguous, hides, place.crowds(crosses))
+    })
 
     // With no free place, the number is left off, since it would hide a site or another number.
     if best is some(area) {
@@ -165,7 +198,7 @@ fn number_shape(number: Int) -> List<Text> {
 
 // A shape's outline makes it show on any background.
 fn stamp(edit image: Image, shape: [Text], area: Area, fill: Pixel, outline: Pixel) {
-  for (color, spread) in [(outline, 1), (fill, 0)] {
+  for (color, spread) in [(outline, outline_width), (fill, 0)] {
     for row, line in shape {
       for column, symbol in line.bytes {
         if symbol != '#' { continue }
