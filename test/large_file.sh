@@ -18,3 +18,11 @@ grep -F '99.0% blocked, 1.0% unknown' out
 grep -E '^2  b +receiver  3599,3599 ' out
 grep -E '^a +b +152.69 km  unknown$' out
 [ $(($(wc -c < map.ppm) - $(head -n 3 map.ppm | wc -c))) -eq $((3600 * 3600 * 3)) ]
+
+# Without its last row, and with that taken off ncols in place of nrows, the file looks swapped.
+code=0
+sed '1s/3600/3599/; $d' big.asc \
+  | "$PROGRAM" -o swapped.ppm -f 915 --elevations /dev/stdin 2> errors || code=$?
+[ "$code" -eq 2 ] || { echo "expected exit code 2, but got $code"; exit 1; }
+grep -F 'line 1: ncols and nrows look swapped: the heights are in 3599 lines of 3600' errors
+[ ! -e swapped.ppm ]
