@@ -25,7 +25,7 @@ School  Farm    12.09 km  blocked               371,255     2.73 km  -124.7 m  2
 
 The worst point is the one with the least **clearance**, which is the **gap** from the ground up to the sight line, as a percentage of the **zone**'s radius there. **At** is its distance from the first site, and the **worst cell** is the profile's nearest cell to it along the path, which may be a site's own.
 
-The whole path is tested, and a link's clearance is the least anywhere on it, to within 0.001 of a percentage point or a trillionth of itself, whichever is more. Only the centimeter next to each antenna is left out, since the zone has no width at an antenna. The ground runs straight from each place where the line passes a cell to the next, including the antennas' feet, and the earth's bulge is added everywhere. So **coarse cells can hide a crest** that lies between those places, above all where the path crosses it at a slant. Use the finest cells that you can.
+The whole path is tested, and a link's clearance is the least anywhere on it, to within 0.001 of a percentage point or a trillionth of itself, whichever is more. Only the centimeter next to each antenna is left out, since the zone has no width at an antenna. The ground runs straight from each place where the line passes a cell to the next, including the antennas' feet, and the earth's bulge is added everywhere. So **coarse cells can hide a crest** that lies between those places, above all where the path crosses it at a slant. A slanting path can even slip through a ridge that's one cell wide. Two sites in one cell are always clear, however far apart their coordinates are. Use the finest cells that you can.
 
 | Class | Its clearance | Its cells on the map | Its links on the map |
 |-|-|-|-|
@@ -34,15 +34,15 @@ The whole path is tested, and a link's clearance is the least anywhere on it, to
 | unknown | none, since it crosses a hole in the elevation file | purple | not drawn |
 | blocked | 0 or less | gray | not drawn |
 
-The map has a pixel for each cell, and shows the best class from any transmitter, in that order, for an antenna of `--receiver-height`. Transmitters are triangles and receivers are dots, numbered as in the table wherever there's room for the number. A site's mark covers the cross of a worst point in its cell. `--no-marks` leaves the sites and links off.
+The map has a pixel for each cell, and shows the best class from any transmitter, in that order, for an antenna of `--receiver-height`. Transmitters are triangles and receivers are dots, numbered as in the table wherever there's room for the number. A site's mark covers the cross of a worst point in its cell. Links in a row are drawn over each other, so go by the table. `--no-marks` leaves the sites and links off.
 
 To look for a site, draw the terrain alone. The first line of output names the highest cell. `--help` lists all the terrain settings.
 
     tmp/main -o hills.ppm -f 146 --seed 7 --width 800 --height 600 --cell-size 50 --relief 900
 
-To pipe the map to another program, use `-o /dev/stdout`. Whenever the map goes where standard output does, the report is printed on standard error instead.
+To pipe the map to another program, use `-o /dev/stdout`. Whenever the map goes where standard output does, the report is printed on standard error instead, so `2>&1` mixes it into the map.
 
-It exits with 2 for a bad option, site or elevation file, and then writes no map. It exits with 1 if it can't read or write, and with 102 if the map is too large for memory. On four cores and the default hills, one transmitter takes under a second at 640 x 480, about 5 seconds at 2,000 x 2,000, and about 15 seconds and 240 MB at 4,000 x 4,000. Open ground is slower, since a path that isn't blocked is traced to its end: with nothing blocked, 2,000 x 2,000 takes about 30 seconds. Reading a file of 3,600 x 3,600 heights takes about a second, and 200 MB. `--masts` adds about half a second for the 4,950 links of 100 sites at 1,200 x 900.
+It exits with 2 for a bad option, site or elevation file, and then writes no map. It exits with 1 if it can't read or write, and with 102 if the map is too large for memory. On four cores and the default hills, one transmitter takes under a second at 640 x 480, about 5 seconds at 2,000 x 2,000, and about 15 seconds and 240 MB at 4,000 x 4,000. Open ground is slower, since a path that isn't blocked is traced to its end: with nothing blocked, 2,000 x 2,000 takes about 30 seconds, and level ground at 3,600 x 3,600 has taken three minutes. Reading a file of 3,600 x 3,600 heights takes a second or two, and about 100 MB more than the file's size, so a 308 MB file took 411 MB. `--masts` adds about half a second for the 4,950 links of 100 sites at 1,200 x 900.
 
 The model is geometry alone, over an earth of 4/3 its real radius. It has no trees, buildings or signal strength.
 
@@ -82,7 +82,7 @@ School  Farm    0.14 km  clear    3,3         0.08 km  6.9 m  3.4 m     203.5%
 
 The header has a key and a number on each line, in any order and letter case. `xllcorner` and `yllcorner` give the grid's south-west corner, or `xllcenter` and `yllcenter` the center of the cell there. `NODATA_value` is optional. Exactly `ncols` x `nrows` heights follow, north row first and west to east, from -1,000 to 10,000. **Everything is in meters,** so convert a grid that's in degrees first, for example to UTM. A malformed file is refused, with its line and what's wrong.
 
-Rows may wrap anywhere, but a file is refused if its heights lie in exactly `ncols` lines of `nrows` each, where those two differ and both are above 1, since they look swapped. Blank lines don't count. **A swap is only caught in this shape,** and is otherwise read as scrambled ground.
+Rows may wrap anywhere, but a file is refused if its heights lie in exactly `ncols` lines of `nrows` each, where those two differ and both are above 1, since they look swapped. Blank lines don't count. **A swap is only caught in this shape,** and is otherwise read as scrambled ground. Nor can the program notice a `cellsize` in degrees from 0.1 up, voids that aren't marked by `NODATA_value`, or a last height that's cut short.
 
 The file sets the map's size and cell size, so `--width`, `--height`, `--cell-size` and the hills' settings are refused with it. So is a map that would overwrite it.
 
