@@ -96,11 +96,11 @@ type SmallSide = Int where 1 <= it <= 20
 test "the PPM body is width times height times three bytes" (width: SmallSide, height: SmallSide)
     with scenarios {
   sites = "-t a,0,0,30 -r b,{width - 1},{height - 1},5"
-  header = "P6\n{width} {height}\n255\n"
+  ppm_header = "P6\n{width} {height}\n255\n"
   with_tool(() => {
     expect run_command("-o map.ppm -f 915 --width {width} --height {height} {sites}").exit_code == 0
     file = read_file_bytes("map.ppm") else panic("the map wasn't written")
-    expect file.strip_prefix(header)?.size == width * height * 3
+    expect file.strip_prefix(ppm_header)?.size == width * height * 3
   })
 }
 
@@ -366,7 +366,21 @@ test "the hills' defaults are the ones that --help gives" with scenarios {
 }
 
 const on_file = "-o map.ppm --elevations hills.asc"
-const small_header = "ncols 3\nnrows 2\nxllcorner 1000\nyllcorner 2000\ncellsize 30\n"
+
+// Returns the top of an elevation file, up to its heights. `corner` is its south-west corner.
+fn header(
+  columns: Int,
+  rows: Int,
+  cell_size: Int,
+  corner: (Int, Int) = (0, 0),
+  no_data: Int? = none,
+) -> Text {
+  "ncols {columns}\nnrows {rows}\nxllcorner {corner.0}\nyllcorner {corner.1}\n"
+    + "cellsize {cell_size}\n"
+    + if no_data is some(mark) { "NODATA_value {mark}\n" } else { "" }
+}
+
+const small_header = header(3, 2, cell_size: 30, corner: (1000, 2000))
 const small_file = "{small_header}10 11 12\n13 14 15\n"
 
 fn expect_file_report(file: Str, options: Str, expected: Text) {
@@ -460,7 +474,7 @@ test "generated heights give the same report and map from a file" (seed: u64, wi
 
   ground = terrain.generate(landscape, map, 200.0)
   heights = List.filled_by(map.cell_count(), index => "{ground.height(map.cell_at(index))}")
-  file = "ncols {width}\nnrows 7\nxllcorner 0\nyllcorner 0\ncellsize 200\n{heights.join(" ")}"
+  file = header(width, 7, cell_size: 200) + heights.join(" ")
   hills = "-o hills.ppm --seed {seed} --width {width} --height 7 --cell-size 200"
   survey = "-f 146 --no-marks -t a,0,0,30 -r b,{width - 1},6,5 -r c,{width / 2},3,20"
   with_tool(() => {
@@ -515,16 +529,7 @@ test "a point that's off the map is refused, with its site" with scenarios {
 }
 
 test "a link across a hole is unknown, unless known ground blocks it" with scenarios {
-  file = """
-    ncols 9
-    nrows 1
-    xllcorner 0
-    yllcorner 0
-    cellsize 200
-    NODATA_value -9999
-    100 110 80 -9999.0 85 -9999 131 -9999 70
-
-    """
+  file = header(9, 1, cell_size: 200, no_data: -9999) + "100 110 80 -9999.0 85 -9999 131 -9999 70\n"
   expected = """
     Terrain: 9 x 1 cells of 200 m, highest at 6,0 (131.0 m)
     Coverage at 10 m above the ground: 22.2% clear, 0.0% partially obstructed, 22.2% blocked, 55.6% unknown
@@ -550,18 +555,13 @@ test "a link across a hole is unknown, unless known ground blocks it" with scena
 }
 
 test "a slanting link is unknown if a hole has any share in its ground" with scenarios {
-  file = """
-    ncols 5
-    nrows 3
-    xllcorner 0
-    yllcorner 0
-    cellsize 110
-    NODATA_value 32767
+  heights = """
     52 50 50 50 50
     50 32767 50 50 50
     50 50 50 50 50
 
     """
+  file = header(5, 3, cell_size: 110, no_data: 32767) + heights
   expected = """
     Terrain: 5 x 3 cells of 110 m, highest at 0,0 (52.0 m)
     Coverage at 3 m above the ground: 53.3% clear, 40.0% partially obstructed, 0.0% blocked, 6.7% unknown
@@ -599,26 +599,22 @@ test "a site on a hole is refused by name" with scenarios {
 }
 
 test "one hole is enough for a fourth share, even if that rounds to nothing" with scenarios {
-  header = "ncols 50\nnrows 50\nxllcorner 0\nyllcorner 0\ncellsize 30\nNODATA_value 9\n"
+  file = header(50, 50, cell_size: 30, no_data: 9) + "9{" 0".repeat(2499)}"
   with_tool(() => {
-    write_file("hills.asc", "{header}9{" 0".repeat(2499)}")
+    write_file("hills.asc", file)
     expect run_command("{on_file} -f 915").stdout.ends_with(" 100.0% blocked, 0.0% unknown\n")
   })
 }
 
 test "--masts has a row for each link that's blocked or partially obstructed" with scenarios {
-  file = """
-    ncols 7
-    nrows 4
-    xllcorner 499950
-    yllcorner 4099950
-    cellsize 250
+  heights = """
     240 231 226 221 210 204 199
     232 226 229 224 212 206 201
     228 222 241 218 207 203 209
     215 214 221 209 204 201 198
 
     """
+  file = header(7, 4, cell_size: 250, corner: (499_950, 4_099_950)) + heights
   expected = """
     Terrain: 7 x 4 cells of 250 m, highest at 2,2 (241.0 m)
     Coverage at 10 m above the ground: 78.6% clear, 14.3% partially obstructed, 7.1% blocked
@@ -649,7 +645,7 @@ test "--masts has a row for each link that's blocked or partially obstructed" wi
   expect_file_report(file, "-f 915 --masts {sites}", expected)
 }
 
-const two_ridges = "ncols 11\nnrows 1\nxllcorner 499950\nyllcorner 4099950\ncellsize 500\n"
+const two_ridges = header(11, 1, cell_size: 500, corner: (499_950, 4_099_950))
   + "100 113 100 100 100 131.03 100 100 100 100 101\n"
 
 test "a mast has to clear every ridge, and not only today's worst point" with scenarios {
@@ -691,15 +687,7 @@ test "--masts prints nothing more once every link is clear" with scenarios {
 }
 
 test "--masts follows --clearance, for receivers below sea level too" with scenarios {
-  file = """
-    ncols 5
-    nrows 1
-    xllcorner 499950
-    yllcorner 4099950
-    cellsize 200
-    -20 -14 3 -11 -18
-
-    """
+  file = header(5, 1, cell_size: 200, corner: (499_950, 4_099_950)) + "-20 -14 3 -11 -18\n"
   expected = """
     Terrain: 5 x 1 cells of 200 m, highest at 2,0 (3.0 m)
     Coverage at 10 m above the ground: 0.0% clear, 0.0% partially obstructed, 100.0% blocked
@@ -767,7 +755,7 @@ test "--masts works on generated hills" with scenarios {
 
 test "a blocked link across a hole has unknown masts, and an unknown link has no row"
     with scenarios {
-  file = "ncols 5\nnrows 1\nxllcorner 0\nyllcorner 0\ncellsize 200\nNODATA_value 9\n0 40 0 9 0\n"
+  file = header(5, 1, cell_size: 200, no_data: 9) + "0 40 0 9 0\n"
   expected = """
     From  To  From's antenna  To's antenna
     a     b           72.1 m        72.1 m
@@ -845,19 +833,17 @@ test "--masts changes nothing in the map or in the rest of the report" (
   })
 }
 
-const tile_header = "ncols 3\nnrows 1\nxllcorner 0\nyllcorner 0\ncellsize 100\n"
-const west_tile = "{tile_header}200 260 200\n"
-
 fn repeat_refusal(option: Str) -> CommandResult {
   CommandResult { exit_code: 2, stderr: "ridge-radio: {option} was given twice (see --help)\n" }
 }
 
 test "a second elevation file is refused, and the first is left alone" with scenarios {
   tiles = "--elevations west.asc --elevations east.asc"
+  west_tile = header(3, 1, cell_size: 100) + "200 260 200\n"
   out = each("west.asc", "map.ppm")
   with_tool(() => {
     write_file("west.asc", west_tile)
-    write_file("east.asc", "{tile_header}200 200 200\n")
+    write_file("east.asc", header(3, 1, cell_size: 100) + "200 200 200\n")
     expect run_command("-o {out} -f 915 {tiles} -t A,0,0,10 -r B,2,0,10")
       == repeat_refusal("--elevations")
     expect read_file("west.asc") == west_tile and read_file_bytes("map.ppm") is none
@@ -878,7 +864,8 @@ test "one tile alone has its blocked link" with scenarios {
     A     B   0.20 km  blocked  1,0         0.10 km  -50.0 m  4.0 m   -1235.4%
 
     """
-  expect_file_report(west_tile, "-f 915 -t A,0,0,10 -r B,2,0,10", expected)
+  file = header(3, 1, cell_size: 100) + "200 260 200\n"
+  expect_file_report(file, "-f 915 -t A,0,0,10 -r B,2,0,10", expected)
 }
 
 test "a second frequency is refused" with scenarios {
@@ -938,11 +925,9 @@ test "sites and flags may be repeated" with scenarios {
   })
 }
 
-const four_by_three = "ncols 4\nnrows 3\nxllcorner 0\nyllcorner 0\ncellsize 100\n"
-
 test "a file whose ncols and nrows are swapped is refused" with scenarios {
   message = `"hills.asc", line 1: ncols and nrows look swapped: the heights are in 4 lines of 3`
-  file = "{four_by_three}0 0 0\n50 50 50\n0 0 0\n0 0 0\n"
+  file = header(4, 3, cell_size: 100) + "0 0 0\n50 50 50\n0 0 0\n0 0 0\n"
   expect_refusal(file, "-t A,2,0,10 -r B,2,2,10", message)
 }
 
@@ -960,11 +945,9 @@ test "a file that's wrapped unevenly into ncols lines is read" with scenarios {
     A     B   0.20 km  blocked  2,1         0.10 km  -39.5 m  4.0 m    -976.0%
 
     """
-  file = "{four_by_three}0 0 0\n0 50 50\n50 50 0 0\n0 0\n"
+  file = header(4, 3, cell_size: 100) + "0 0 0\n0 50 50\n50 50 0 0\n0 0\n"
   expect_file_report(file, "-f 915 -t A,2,0,12 -r B,2,2,9", expected)
 }
-
-const five_with_holes = "ncols 5\nxllcorner 0\nyllcorner 0\nNODATA_value -9999\n"
 
 test "a hole behind the ridge that blocks a link makes its masts unknown" with scenarios {
   expected = """
@@ -984,7 +967,7 @@ test "a hole behind the ridge that blocks a link makes its masts unknown" with s
     A     B          unknown       unknown
 
     """
-  file = "{five_with_holes}nrows 1\ncellsize 100\n0\n21\n-9999\n0\n0\n"
+  file = header(5, 1, cell_size: 100, no_data: -9999) + "0\n21\n-9999\n0\n0\n"
   expect_file_report(file, "-f 915 -t A,0,0,20 -r B,4,0,20 --masts", expected)
 }
 
@@ -1011,7 +994,7 @@ test "none is kept for a path that misses the file's holes" with scenarios {
     Truck  Farm         1235.9 m          none
 
     """
-  file = "{five_with_holes}nrows 3\ncellsize 5000\n0 80 -9999 0 0\n0 0 0 0 0\n0 0 0 0 0\n"
+  file = header(5, 3, cell_size: 5000, no_data: -9999) + "0 80 -9999 0 0\n0 0 0 0 0\n0 0 0 0 0\n"
   expect_file_report(file, "-f 50 -t Tower,0,0,40 -r Truck,0,2,0 -r Farm,4,0,10 --masts", expected)
 }
 
