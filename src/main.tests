@@ -4,7 +4,7 @@ import server/scenarios { CommandResult, read_file, read_file_bytes, run_command
 pub fn with_tool(scene: fn()) { scenarios.run(main, autostart: false, scene) }
 
 // Level ground, 40 km long, where the answers can be worked out by hand.
-const plain = "-o map.ppm --relief 0 --width 41 --height 3 --cell-size 1000 -f 299.792458"
+pub const plain = "-o map.ppm --relief 0 --width 41 --height 3 --cell-size 1000 -f 299.792458"
 
 test "the table has every pair of sites, with its class and its worst point" with scenarios {
   // Halfway along 2, 16 and 18 km, the zone's radius is 22.4, 63.2 and 67.1 m, and the earth's
@@ -65,32 +65,6 @@ test "each terrain setting changes the terrain" with scenarios {
   })
 }
 
-test "a bad site is named" with scenarios {
-  stderr = "ridge-radio: --receiver \"Farm,2\": expected NAME,X,Y,HEIGHT\n"
-  with_tool(() => {
-    expect run_command("{plain} -r Farm,2") == CommandResult { exit_code: 2, stderr }
-  })
-}
-
-test "a number that's out of range is refused" with scenarios {
-  (option, value) = each(
-    ("--frequency", "0"),
-    ("--frequency", "nan"),
-    ("--clearance", "101"),
-    ("--clearance", "-1"),
-    ("--width", "0"),
-    ("--cell-size", "0"),
-    ("--relief", "1e300"),
-    ("--ridge-spacing", "0.01"),
-  )
-  frequency = if option == "--frequency" { "" } else { "-f 915 " }
-  with_tool(() => {
-    result = run_command("-o map.ppm {frequency}{option} {value}")
-    expect result.exit_code == 2 and result.stdout == "" and result.stderr.contains(option)
-    expect not result.stderr.contains("twice")
-  })
-}
-
 type SmallSide = Int where 1 <= it <= 20
 
 test "the PPM body is width times height times three bytes" (width: SmallSide, height: SmallSide)
@@ -101,14 +75,6 @@ test "the PPM body is width times height times three bytes" (width: SmallSide, h
     expect run_command("-o map.ppm -f 915 --width {width} --height {height} {sites}").exit_code == 0
     file = read_file_bytes("map.ppm") else panic("the map wasn't written")
     expect file.strip_prefix(ppm_header)?.size == width * height * 3
-  })
-}
-
-test "a map that can't be written is an error" with scenarios {
-  with_tool(() => {
-    result = run_command("-o missing/map.ppm -f 915 --width 41 --height 3")
-    expect result.exit_code == 1 and result.stderr.contains("no such file or folder")
-    expect result.stderr.starts_with("ridge-radio: can't write ") and result.stdout == ""
   })
 }
 
@@ -380,23 +346,11 @@ pub fn header(
     + if no_data is some(mark) { "NODATA_value {mark}\n" } else { "" }
 }
 
-const small_header = header(3, 2, cell_size: 30, corner: (1000, 2000))
-const small_file = "{small_header}10 11 12\n13 14 15\n"
-
 pub fn expect_file_report(file: Str, options: Str, expected: Text) {
   with_tool(() => {
     write_file("hills.asc", file)
     expect run_command("{on_file} {options}") == CommandResult { stdout: expected }
     expect read_file("hills.asc") == file
-  })
-}
-
-fn expect_refusal(file: Str, options: Str, message: Str) {
-  with_tool(() => {
-    write_file("hills.asc", file)
-    expect run_command("{on_file} -f 915 {options}")
-      == CommandResult { exit_code: 2, stderr: "ridge-radio: {message}\n" }
-    expect read_file_bytes("map.ppm") is none and read_file("hills.asc") == file
   })
 }
 
@@ -420,45 +374,6 @@ test "an elevation file sets the map's size, its cells and its ground" with scen
 
     """
   expect_file_report(file, "-f 915 -t Knob,0,0,20.5 -r Farm,5,0,11 -r Dike,5,2,5.5", expected)
-}
-
-test "a setting of the hills is refused with a file, even at its default" with scenarios {
-  (option, value) = each(
-    ("--width", 640),
-    ("--height", 480),
-    ("--cell-size", 30),
-    ("--seed", 1),
-    ("--relief", 500),
-    ("--ridge-spacing", 8000),
-    ("--ridges", 70),
-    ("--roughness", 50),
-  )
-  message = "{option} is for generated hills, and can't go with --elevations"
-  expect_refusal(small_file, "{option} {value} -t Knob,0,0,20", message)
-}
-
-test "a malformed file is named, with the line and what's wrong" with scenarios {
-  message = `"hills.asc", line 7: "-9999" isn't a height from -1,000 to 10,000 meters`
-  expect_refusal("{small_header}10 11 12\n13 -9999 15\n", "-t Knob,0,0,20", message)
-}
-
-test "a map that would overwrite the elevation file is refused" with scenarios {
-  stderr = "ridge-radio: the map would overwrite the elevation file \"hills.asc\"\n"
-  out = each("hills.asc", "./hills.asc")
-  with_tool(() => {
-    write_file("hills.asc", small_file)
-    expect run_command("-o {out} --elevations hills.asc -f 915 -t Knob,0,0,20")
-      == CommandResult { exit_code: 2, stderr }
-    expect read_file("hills.asc") == small_file
-  })
-}
-
-test "an elevation file that can't be read is an error" with scenarios {
-  stderr = "ridge-radio: can't read \"hills.asc\": no such file or folder\n"
-  with_tool(() => {
-    expect run_command("{on_file} -f 915") == CommandResult { exit_code: 1, stderr }
-    expect read_file_bytes("map.ppm") is none
-  })
 }
 
 test "generated heights give the same report and map from a file" (seed: u64, width: SmallSide)
@@ -521,11 +436,6 @@ test "a site that's given in coordinates stands in the cell that holds them" wit
   sites = "-t Knob,500000E,4100200N,12.5 -r School,500350E,4100050N,9"
     + " -r Barn,499950E,4099950N,3.5 -r Shed,3,2,4"
   expect_file_report(file, "-f 2400 --receiver-height 5 {sites}", expected)
-}
-
-test "a point that's off the map is refused, with its site" with scenarios {
-  message = `--receiver "Far,1090E,2000N,5": that point is off the elevation file's map`
-  expect_refusal(small_file, "-r Far,1090E,2000N,5", message)
 }
 
 test "a link across a hole is unknown, unless known ground blocks it" with scenarios {
@@ -591,35 +501,11 @@ test "a slanting link is unknown if a hole has any share in its ground" with sce
   expect_file_report(file, "-f 146 --receiver-height 3 {sites}", expected)
 }
 
-test "a site on a hole is refused by name" with scenarios {
-  file = "{small_header}NODATA_value -9999\n10 11 12\n13 -9999 15\n"
-  pond = each("Pond,1045E,2015N,5", "Pond,1,1,5")
-  message = "--receiver \"{pond}\": the elevation file has no height for that cell"
-  expect_refusal(file, "-t Knob,0,0,20 -r {pond}", message)
-}
-
 test "one hole is enough for a fourth share, even if that rounds to nothing" with scenarios {
   file = header(50, 50, cell_size: 30, no_data: 9) + "9{" 0".repeat(2499)}"
   with_tool(() => {
     write_file("hills.asc", file)
     expect run_command("{on_file} -f 915").stdout.ends_with(" 100.0% blocked, 0.0% unknown\n")
-  })
-}
-
-fn repeat_refusal(option: Str) -> CommandResult {
-  CommandResult { exit_code: 2, stderr: "ridge-radio: {option} was given twice (see --help)\n" }
-}
-
-test "a second elevation file is refused, and the first is left alone" with scenarios {
-  tiles = "--elevations west.asc --elevations east.asc"
-  west_tile = header(3, 1, cell_size: 100) + "200 260 200\n"
-  out = each("west.asc", "map.ppm")
-  with_tool(() => {
-    write_file("west.asc", west_tile)
-    write_file("east.asc", header(3, 1, cell_size: 100) + "200 200 200\n")
-    expect run_command("-o {out} -f 915 {tiles} -t A,0,0,10 -r B,2,0,10")
-      == repeat_refusal("--elevations")
-    expect read_file("west.asc") == west_tile and read_file_bytes("map.ppm") is none
   })
 }
 
@@ -641,54 +527,6 @@ test "one tile alone has its blocked link" with scenarios {
   expect_file_report(file, "-f 915 -t A,0,0,10 -r B,2,0,10", expected)
 }
 
-test "a second frequency is refused" with scenarios {
-  area = "-o map.ppm -f 146 --width 40 --height 2 --relief 0 -t A,0,0,5 -r B,39,0,5"
-  with_tool(() => {
-    expect run_command("{area} --frequency 915") == repeat_refusal("--frequency")
-    expect read_file_bytes("map.ppm") is none
-  })
-}
-
-// Returns the names of each option that --help shows with a value, the long one last.
-fn options_with_values() -> List<List<Text>> {
-  var options = List<List<Text>>()
-  for line in run_command("--help").stdout.lines() {
-    if not line.starts_with("  -") { continue }
-    words = line.trim().cut_text("  ").0.words().map(word => Text(word.trim_suffix(",")))
-    names = words.filter(word => word.starts_with("-"))
-    if names.size < words.size { options.push(names) }
-  }
-
-  options
-}
-
-// Returns each way to give an option its value.
-fn spellings(names: [Text], value: Str) -> List<Text> {
-  names.flat_map(name => {
-    ["{name} {value}", "{name}{if name.starts_with("--") { "=" } else { "" }}{value}"]
-  })
-}
-
-// The options come from --help, so one that's added later is tried too.
-test "no option but a site's takes a second value, however it's spelled" with scenarios {
-  second_value = each("2", "3")
-  with_tool(() => {
-    options = options_with_values()
-    expect options.size >= 15
-    for names in options {
-      option = names[names.size - 1]
-      if option is "--transmitter" | "--receiver" { continue }
-      required = ["--out", "--frequency"].filter(name => name != option).map(name => "{name} 2")
-      for first in spellings(names, "2") {
-        for second in spellings(names, second_value) {
-          expect run_command("{first} {required.join(" ")} {second}") == repeat_refusal(option)
-          expect read_file_bytes("2") is none and read_file_bytes("3") is none
-        }
-      }
-    }
-  })
-}
-
 test "sites and flags may be repeated" with scenarios {
   sites = "-t a,0,1,9 --transmitter b,9,1,9 -r c,20,1,9 --receiver=d,40,1,9"
   with_tool(() => {
@@ -696,12 +534,6 @@ test "sites and flags may be repeated" with scenarios {
     expect once.exit_code == 0 and once.stdout.contains("\n4  d ")
     expect run_command("{plain} --masts --no-marks {sites} --masts --no-marks") == once
   })
-}
-
-test "a file whose ncols and nrows are swapped is refused" with scenarios {
-  message = `"hills.asc", line 1: ncols and nrows look swapped: the heights are in 4 lines of 3`
-  file = header(4, 3, cell_size: 100) + "0 0 0\n50 50 50\n0 0 0\n0 0 0\n"
-  expect_refusal(file, "-t A,2,0,10 -r B,2,2,10", message)
 }
 
 test "a file that's wrapped unevenly into ncols lines is read" with scenarios {
