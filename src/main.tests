@@ -32,7 +32,7 @@ pub fn expect_file_report(file: Str, options: Str, expected: Text) {
   with_tool(() => {
     write_file("hills.asc", file)
     expect run_command("{on_file} {options}") == CommandResult { stdout: expected }
-    expect read_file("hills.asc") == file
+    expect read_file_bytes("map.ppm") is not none and read_file("hills.asc") == file
   })
 }
 

@@ -28,6 +28,20 @@ test "an elevation file sets the map's size, its cells and its ground" with scen
   expect_file_report(file, "-f 915 -t Knob,0,0,20.5 -r Farm,5,0,11 -r Dike,5,2,5.5", expected)
 }
 
+test "a file may have a byte-order mark, CR line ends and its keys in any order" with scenarios {
+  file = "\u{feff}cellsize 0.1\rnrows 2.0\rncols 4\r\ryllcorner 0.1\rxllcorner 0.1\r"
+    + "nodata_value 0\r7 9.5 -0.0 8\r9.5 6 5 4"
+  expected = """
+    Terrain: 4 x 2 cells of 0.1 m, highest at 1,0 (9.5 m)
+    Coverage at 10 m above the ground: 0.0% clear, 0.0% partially obstructed, 87.5% blocked, 12.5% unknown
+
+    #  Site  Role      Cell  Ground  Antenna
+    1  Hut   receiver  3,0    8.0 m    4.0 m
+
+    """
+  expect_file_report(file, "-f 146 -r Hut,0.4E,0.2N,4", expected)
+}
+
 test "a file that's wrapped unevenly into ncols lines is read" with scenarios {
   expected = """
     Terrain: 4 x 3 cells of 100 m, highest at 0,1 (50.0 m)

@@ -87,6 +87,28 @@ test "a ridge that rises over the sight line blocks the link, and is its worst p
   expect_file_report(file, "-f 915 -t A,0,0,10 -r B,2,0,10", expected)
 }
 
+test "of two ridges that tie, the worst point is the one nearer the first site" with scenarios {
+  expected = """
+    Terrain: 7 x 1 cells of 170 m, highest at 2,0 (66.0 m)
+    Coverage at 10 m above the ground: 57.1% clear, 0.0% partially obstructed, 42.9% blocked
+
+    #  Site       Role         Cell  Ground  Antenna
+    1  Bald Knob  transmitter  0,0   50.0 m   20.0 m
+    2  Spare      transmitter  0,0   50.0 m    3.0 m
+    3  Far Farm   receiver     6,0   50.0 m   20.0 m
+
+    Links at 915 MHz, which need 60% of the first Fresnel zone:
+    From       To         Length  Class                 Worst cell       At     Gap   Zone  Clearance
+    Bald Knob  Spare     0.00 km  clear                 none
+    Bald Knob  Far Farm  1.02 km  partially obstructed  2,0         0.34 km   4.0 m  8.6 m      46.2%
+    Spare      Far Farm  1.02 km  blocked               2,0         0.34 km  -7.3 m  8.6 m     -85.3%
+
+    """
+  file = header(7, 1, cell_size: 170) + "50 50 66 50 66 50 50\n"
+  sites = "-r 'Far Farm,6,0,20' -t 'Bald Knob,0,0,20' -t Spare,0,0,3"
+  expect_file_report(file, "-f 915 {sites}", expected)
+}
+
 test "a handheld's worst point is a few meters from it" with scenarios {
   expected = """
     Terrain: 10 x 1 cells of 30 m, highest at 0,0 (0.0 m)

@@ -115,12 +115,31 @@ test "a setting of the hills is refused with a file, even at its default" with s
   expect_refusal(small_file, "{option} {value} -t Knob,0,0,20", message)
 }
 
+test "the hills' settings are refused in the order of --help, before the file is read"
+    with scenarios {
+  stderr = "ridge-radio: --height is for generated hills, and can't go with --elevations\n"
+  with_tool(() => {
+    expect run_command("-o map.ppm -f 915 --elevations missing.asc --roughness 50 --height 480")
+      == CommandResult { exit_code: 2, stderr }
+    expect read_file_bytes("map.ppm") is none
+  })
+}
+
 // Sites
 
 test "a bad site is named" with scenarios {
   stderr = "ridge-radio: --receiver \"Farm,2\": expected NAME,X,Y,HEIGHT\n"
   with_tool(() => {
     expect run_command("{plain} -r Farm,2") == CommandResult { exit_code: 2, stderr }
+  })
+}
+
+test "a receiver is refused for a transmitter's name, even if it's given first" with scenarios {
+  stderr = "ridge-radio: --receiver \"Knob,6,6,5\": another site has that name\n"
+  with_tool(() => {
+    expect run_command("-o map.ppm -f 915 --width 8 --height 8 -r Knob,6,6,5 -t Knob,1,1,20")
+      == CommandResult { exit_code: 2, stderr }
+    expect read_file_bytes("map.ppm") is none
   })
 }
 
@@ -162,17 +181,20 @@ test "a map that would overwrite the elevation file is refused" with scenarios {
 
 // Reading and writing
 
-test "an elevation file that can't be read is an error" with scenarios {
+test "an elevation file that can't be read is an error, ahead of a bad site" with scenarios {
+  site = each("", "-t Knob,0,0")
   stderr = "ridge-radio: can't read \"hills.asc\": no such file or folder\n"
   with_tool(() => {
-    expect run_command("{on_file} -f 915") == CommandResult { exit_code: 1, stderr }
+    expect run_command("{on_file} -f 915 {site}") == CommandResult { exit_code: 1, stderr }
     expect read_file_bytes("map.ppm") is none
   })
 }
 
-test "a map that can't be written is an error" with scenarios {
+test "a map that can't be written is an error, and no report is printed" with scenarios {
+  options =
+    each("--width 41 --height 3", "--width 8 --height 8 -t Knob,1,1,20 -r Farm,6,6,5 --masts")
   with_tool(() => {
-    result = run_command("-o missing/map.ppm -f 915 --width 41 --height 3")
+    result = run_command("-o missing/map.ppm -f 915 {options}")
     expect result.exit_code == 1 and result.stderr.contains("no such file or folder")
     expect result.stderr.starts_with("ridge-radio: can't write ") and result.stdout == ""
   })
