@@ -58,19 +58,24 @@ fn Area.around(shape: [Text], x: Int, y: Int) -> Area {
   Area { left: x - width / 2, top: y - height / 2, width, height }
 }
 
+// Returns how many pixels lie between the two, across or down, whichever is more. It's negative if
+// they overlap.
+fn Area.gap_to(self, other: Area) -> Int {
+  across = max(other.left - (@left + @width), @left - (other.left + other.width))
+  down = max(other.top - (@top + @height), @top - (other.top + other.height))
+  max(across, down)
+}
+
 // Returns true if a number here would be too close to any of the others.
 fn Area.crowds(self, others: [Area]) -> Bool {
-  others.any(other => {
-    across = max(other.left - (@left + @width), @left - (other.left + other.width))
-    down = max(other.top - (@top + @height), @top - (other.top + other.height))
-    max(across, down) < number_spacing
-  })
+  others.any(other => @gap_to(other) < number_spacing)
 }
 
 // Returns true if a number here would cover any red in a cross's square, which the two can share
 // without that. A cross's outline fills the rest of its square, so no dash shows there.
 fn Area.hides_cross(self, number: [Text], square: Area, image: Image) -> Bool {
-  if not @crowds([square]) { return false }
+  // Most crosses are beyond the reach of the number's outline, so their pixels needn't be read.
+  if @gap_to(square) >= outline_width { return false }
 
   for y in max(square.top, 0)..min(square.top + square.height, image.grid.height) {
     for x in max(square.left, 0)..min(square.left + square.width, image.grid.width) {
@@ -103,63 +108,99 @@ fn Area.squared_distance(self, cell: Cell) -> Int {
   (@left + @width / 2 - cell.x).pow(2) + (@top + @height / 2 - cell.y).pow(2)
 }
 
-// Blocked links aren't drawn. They're most of the pairs in hill country, and would bury the others.
-// Nor are unknown ones.
+// Each layer is drawn over the ones before it. Blocked links aren't drawn. They're most of the
+// pairs in hill country, and would bury the others. Nor are unknown ones.
 pub fn draw(edit image: Image, sites: [Site], hops: [Hop]) {
+  draw_clear_links(edit image, hops)
+  draw_dashes(edit image, hops)
+  crosses = draw_crosses(edit image, hops)
+  site_marks = draw_sites(edit image, sites)
+  draw_numbers(edit image, sites, site_marks, crosses)
+}
+
+fn draw_clear_links(edit image: Image, hops: [Hop]) {
   for hop in hops {
     if hop.class == :clear { draw_line(edit image, hop, 0, _ => paper) }
   }
+}
 
+fn draw_dashes(edit image: Image, hops: [Hop]) {
   for hop in hops {
-    if hop.class == :partial {
-      draw_line(edit image, hop, 1, step => if step / dash_length % 2 == 0 {
-        warning
-      } else {
-        paper
-      })
-    }
+    if hop.class == :partial { draw_line(edit image, hop, 1, dash_color) }
   }
+}
 
+fn dash_color(step: Int) -> Pixel {
+  if step / dash_length % 2 == 0 { warning } else { paper }
+}
+
+// Marks the worst point of each partially obstructed link, and returns the crosses' squares.
+fn draw_crosses(edit image: Image, hops: [Hop]) -> List<Area> {
   var crosses = List<Area>()
   for hop in hops {
     if hop.class == :partial and hop.worst is some(worst) {
-      area = Area.around(cross, worst.cell.x, worst.cell.y)
-      stamp(edit image, cross, area, warning, paper)
-      crosses.push(area)
+      square = Area.around(cross, worst.cell.x, worst.cell.y)
+      stamp(edit image, cross, square, warning, paper)
+      crosses.push(square)
     }
   }
 
-  var taken = List<Area>()
+  crosses
+}
+
+// Returns where each site's mark is.
+fn draw_sites(edit image: Image, sites: [Site]) -> List<Area> {
+  var site_marks = List<Area>()
   for site in sites {
     shape = match site.role {
       :transmitter => tower
       :receiver => dot
     }
 
-    area = Area.around(shape, site.antenna.cell.x, site.antenna.cell.y)
-    stamp(edit image, shape, area, paper, ink)
-    taken.push(area)
+    place = Area.around(shape, site.antenna.cell.x, site.antenna.cell.y)
+    stamp(edit image, shape, place, paper, ink)
+    site_marks.push(place)
   }
 
+  site_marks
+}
+
+// A place is free if it doesn't crowd a site's mark or an earlier number. With no free place, the
+// number is left off, since it would hide one of those.
+fn draw_numbers(edit image: Image, sites: [Site], site_marks: [Area], crosses: [Area]) {
+  var taken = copy site_marks
   for index, site in sites {
-    shape = number_shape(index + 1)
+    number = number_shape(index + 1)
     home = site.antenna.cell
-    free = number_places(shape, home, image.grid).filter(place => not place.crowds(taken))
-
-    // The best place is nearest to its own site. Of such places, it's one that hides no cross, and
-    // then one with room around it.
-    best = free.min_by(place => {
-      is_ambiguous = place.is_ambiguous(home, sites)
-      hides = not is_ambiguous and crosses.any(square => place.hides_cross(shape, square, image))
-      (is_ambiguous, hides, place.crowds(crosses))
-    })
-
-    // With no free place, the number is left off, since it would hide a site or another number.
-    if best is some(area) {
-      stamp(edit image, shape, area, paper, ink)
-      taken.push(area)
-    }
+    free = number_places(number, home, image.grid).filter(place => not place.crowds(taken))
+    best = choose_place(free, number, home, sites, crosses, image) else continue
+    stamp(edit image, number, best, paper, ink)
+    taken.push(best)
   }
+}
+
+// A number goes nearer to its own site than to any other, and there it hides no cross, if a free
+// place allows both. Failing that, it's at least nearest to its site. Failing that, any free place
+// will do, and what it hides isn't weighed, since the rule only covers the nearest places.
+fn choose_place(
+  free: [Area],
+  number: [Text],
+  home: Cell,
+  sites: [Site],
+  crosses: [Area],
+  image: Image,
+) -> Area? {
+  nearest = free.filter(place => not place.is_ambiguous(home, sites))
+  harmless = nearest.filter(place => {
+    not crosses.any(square => place.hides_cross(number, square, image))
+  })
+
+  roomiest(harmless, crosses) else roomiest(nearest, crosses) else roomiest(free, crosses)
+}
+
+// Returns the first place that keeps its distance from every cross, or else just the first.
+fn roomiest(places: [Area], crosses: [Area]) -> Area? {
+  places.first_where(place => not place.crowds(crosses)) else places.first()
 }
 
 fn draw_line(edit image: Image, hop: Hop, spread: Int, color_at: fn(Int) -> Pixel) {
