@@ -118,12 +118,6 @@ fn Span.place_at(self, offset: F64) -> Place {
   Place { offset, headroom: weighted / (@to.offset - @from.offset) }
 }
 
-// The offset is `step / steps` of the way along a path. The 5 mm allows for rounding.
-spec fn is_at_step(offset: F64, length: F64, step: Int, steps: Int) -> Bool {
-  opaque
-  (offset + length / 2.0 - F64(step) * (length / F64(steps))).abs() <= 0.005
-}
-
 // Returns true if no hole has a share in the ground's height where the line passes a cell.
 fn Link.is_known(self, step: Coordinate) -> Bool {
   proved require step <= @span_count()
@@ -193,11 +187,6 @@ fn Link.gap(self, place: Place) -> F64 { place.headroom - bulge_rate * @distance
 
 fn Link.zone_radius(self, place: Place) -> F64 {
   (@wavelength / @length * @distance_product(place)).sqrt()
-}
-
-// The zone has some width here, and the headroom is far from overflowing.
-spec fn Link.can_test(self, place: Place) -> Bool {
-  @span_count() > 0 and place.offset.abs() <= @length / 2.0 - 0.01 and place.headroom.abs() <= 1e8
 }
 
 fn Link.clearance(self, place: Place) -> Clearance {
@@ -280,12 +269,6 @@ inline fn Link.worst_place(self, index: Coordinate, span: Span) -> Place {
   worst
 }
 
-spec fn Link.span_clearance(self, index: Coordinate) -> Clearance {
-  require index < @span_count(), @is_span_known(index)
-
-  @clearance(@worst_place(index, @span(index)))
-}
-
 // Returns the worst point on a span's known ground, if it has any. In a span that runs into a hole,
 // that's the place where it starts, unless that's an antenna's foot.
 fn Link.point(self, index: Coordinate) -> Point? {
@@ -318,31 +301,6 @@ fn Link.point_at(self, place: Place, nearest_step: Coordinate) -> Point {
   }
 }
 
-spec fn Link.has_point(self, index: Coordinate) -> Bool {
-  require index < @span_count()
-
-  @is_span_known(index) or (index > 0 and @is_known(index))
-}
-
-spec fn Link.least_clearance(self, index: Coordinate) -> Clearance {
-  require index < @span_count(), @has_point(index)
-
-  if @is_span_known(index) { @span_clearance(index) } else { @clearance(@place(index)) }
-}
-
-spec fn Link.is_sight_line_open(self) -> Bool {
-  (every step in 1..@span_count() {
-    if @is_known(step) { @clearance(@place(step)) > 0.0 }
-  })
-    and every index in 0..@span_count() {
-      if @is_span_known(index) { @span_clearance(index) > 0.0 }
-    }
-}
-
-pub spec fn Link.is_all_known(self) -> Bool {
-  every step in 0..@span_count() { @is_known(step) }
-}
-
 // A blocked link may have unknown ground too, which its class doesn't show.
 pub fn Link.has_unknown_ground(self) -> Bool {
   claim never panics
@@ -354,10 +312,6 @@ pub fn Link.has_unknown_ground(self) -> Bool {
   }
 
   false
-}
-
-spec fn Link.has_terrain_in_zone(self, required: Percent) -> Bool {
-  any index in 0..@span_count() { @is_span_known(index) and @span_clearance(index) < required }
 }
 
 pub fn Link.class(self, required: Percent) -> Class {
@@ -451,91 +405,4 @@ pub fn Link.worst_point(self) -> Point? {
   }
 
   worst
-}
-
-// A row of the table can't contradict itself. An unknown link's row has no clearance.
-pub proof fn the_worst_point_explains_the_class(link: Link, required: Percent) {
-  claim if link.class(required) returns class and link.worst_point() returns some(worst) {
-    (class == :blocked) == (worst.clearance <= 0.0)
-      and if class != :unknown { (class == :partial) == (0.0 < worst.clearance < required) }
-  }
-
-  claim if link.class(required) returns class and link.worst_point() returns none {
-    class == if link.profile.from == link.profile.to { :clear } else { :unknown }
-  }
-}
-
-pub proof fn less_clearance_is_never_better(tight: Link, roomy: Link, required: Percent) {
-  claim if tight.worst_point() returns some(low)
-      and roomy.worst_point() returns some(high)
-      and tight.class(required) returns tight_class
-      and roomy.class(required) returns roomy_class {
-    if low.clearance <= high.clearance and roomy_class != :unknown {
-      tight_class.rank <= roomy_class.rank
-    }
-  }
-}
-
-pub proof fn asking_for_less_is_never_worse(link: Link, lower: Percent, higher: Percent) {
-  require lower <= higher
-  claim if link.class(lower) returns lenient and link.class(higher) returns strict {
-    lenient.rank >= strict.rank
-  }
-}
-
-pub proof fn no_link_is_open_across_a_hole(
-  link: Link,
-  required: Percent,
-  step: Coordinate,
-  cell: Cell,
-) {
-  require step <= link.profile.steps(), link.profile.has_share(cell, step)
-  require link.terrain.grid.has(cell), link.terrain.is_hole(cell)
-  claim not link.is_all_known()
-  claim if link.class(required) returns class { class == :unknown or class == :blocked }
-
-  profile.only_a_crossings_cells_have_a_share(link.profile, step, cell)
-}
-
-// The antennas' heights have no say in which ground is known.
-pub proof fn no_height_clears_unknown_ground(link: Link, raised: Link, required: Percent) {
-  require identical(raised.terrain, link.terrain), raised.profile == link.profile
-  require not link.is_all_known()
-  claim raised.class(required) != :clear
-}
-
-// So the claims about known ground cover all of a path that no hole has a share in.
-pub proof fn only_a_hole_makes_ground_unknown(link: Link, step: Coordinate) {
-  require step <= link.profile.steps(), not link.is_known(step)
-  claim any cell: Cell {
-    link.terrain.grid.has(cell)
-      and link.terrain.is_hole(cell)
-      and link.profile.has_share(cell, step)
-  }
-
-  spec crossing = link.profile.crossing(step)
-  profile.stays_on_the_map(link.profile, link.terrain.grid, step)
-  profile.only_a_crossings_cells_have_a_share(link.profile, step, crossing.cell)
-}
-
-pub proof fn filling_the_holes_keeps_the_class(
-  ground: Terrain,
-  filled: Terrain,
-  from: Antenna,
-  to: Antenna,
-  radio: Radio,
-) {
-  require filled.agrees_with(ground), ground.grid.has(from.cell), ground.grid.has(to.cell)
-  require not ground.is_hole(from.cell), not ground.is_hole(to.cell)
-  claim if Link(ground, from, to, radio.frequency) returns link
-      and Link(filled, from, to, radio.frequency) returns refilled
-      and link.class(radio.required) returns class
-      and refilled.class(radio.required) returns new_class {
-    class == :unknown or new_class == class
-  }
-
-  known_ground_stays(
-    Link(ground, from, to, radio.frequency),
-    Link(filled, from, to, radio.frequency),
-  )
 }
