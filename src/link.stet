@@ -1,5 +1,12 @@
 // Tests the ground between two antennas against their sight line and the first Fresnel zone.
 // All lengths are in meters.
+//
+// The code runs from a link's antennas to its class. `Link.new` lays out the path, and `Link.place`
+// finds the ground where that passes each cell. `Link.clearance` measures a place against the zone,
+// `Link.worst_place` finds the least clearance between two cells, and `Link.class` judges them all.
+// `Link.worst_point` then names the worst of them for the table.
+//
+// proofs/link.stet has the rules that links keep, and defines the terms in the claims below.
 import ./grid { Cell, Coordinate }
 import ./profile { Profile }
 import ./terrain { Height, Length, Percent, Terrain }
@@ -118,6 +125,8 @@ fn Span.place_at(self, offset: F64) -> Place {
   Place { offset, headroom: weighted / (@to.offset - @from.offset) }
 }
 
+fn Link.span_count(self) -> Coordinate { @profile.steps() }
+
 // Returns true if no hole has a share in the ground's height where the line passes a cell.
 fn Link.is_known(self, step: Coordinate) -> Bool {
   proved require step <= @span_count()
@@ -135,6 +144,19 @@ fn Link.is_span_known(self, index: Coordinate) -> Bool {
   proved require index < @span_count()
 
   @is_known(index) and @is_known(index + 1)
+}
+
+// A blocked link may have unknown ground too, which its class doesn't show.
+pub fn Link.has_unknown_ground(self) -> Bool {
+  claim never panics
+  claim terminates
+  claim result == not @is_all_known()
+
+  for step in 0..@span_count() {
+    if not @is_known(step) { return true }
+  }
+
+  false
 }
 
 // Returns the place where the line passes a cell of the profile.
@@ -175,8 +197,6 @@ fn Link.span(self, index: Coordinate) -> Span {
 
   Span { from: @place(index), to: @place(index + 1) }
 }
-
-fn Link.span_count(self) -> Coordinate { @profile.steps() }
 
 // Returns d1 * d2, for a place's distances d1 and d2 from the two ends.
 fn Link.distance_product(self, place: Place) -> F64 {
@@ -269,6 +289,66 @@ inline fn Link.worst_place(self, index: Coordinate, span: Span) -> Place {
   worst
 }
 
+// A link is blocked if known ground reaches its sight line. Otherwise it's unknown if any of its
+// ground is, and partially obstructed if ground enters the required part of the zone.
+pub fn Link.class(self, required: Percent) -> Class {
+  claim never panics
+  claim terminates
+  claim (result == :blocked) == not @is_sight_line_open()
+  claim (result == :unknown) == (@is_sight_line_open() and not @is_all_known())
+  claim (result == :partial)
+    == (@is_sight_line_open() and @is_all_known() and @has_terrain_in_zone(required))
+
+  if @span_count() == 0 { return :clear }
+
+  // This starts at the far end, since a low receiver is most often hidden by a hill near it.
+  // Keeping each place for the next span saves working it out twice.
+  var is_partial = false, is_unknown = false
+  var previous: Place? = @place(@span_count())
+  for index in reverse 0..@span_count() {
+    invariant (previous is not none) == @is_known(index)
+    invariant if previous is some(to) { identical(to, @place(index)) }
+    invariant every done in index..@span_count() {
+      if @is_span_known(done) { @whole_span_clearance(done) > 0.0 }
+    }
+
+    invariant every done in max(index, 1)..@span_count() {
+      if @is_known(done) { @clearance(@place(done)) > 0.0 }
+    }
+
+    invariant is_unknown == any done in index..@span_count() { not @is_known(done) }
+    invariant is_partial == any done in index..@span_count() {
+      @is_span_known(done) and @whole_span_clearance(done) < required
+    }
+
+    // Known ground beyond a hole may still block the link.
+    if not @is_known(index) {
+      is_unknown = true
+      previous = none
+      continue
+    }
+
+    // Most blocked links are blocked at a cell, whose gap is quicker to test than a whole span.
+    from = @place(index)
+    if index > 0 and @gap(from) <= 0.0 { return :blocked }
+
+    if previous is some(to) {
+      clearance = @clearance(@worst_place(index, Span { from, to }))
+      if clearance <= 0.0 { return :blocked }
+      if clearance < required { is_partial = true }
+    } else if index > 0 and @clearance(from) <= 0.0 {
+      // This span runs into a hole, so `from` is its only tested point. The rule goes by clearance,
+      // and the gap's test is only a shortcut: no claim says that a tiny gap can't round to a
+      // clearance of 0.
+      return :blocked
+    }
+
+    previous = from
+  }
+
+  if is_unknown { :unknown } else if is_partial { :partial } else { :clear }
+}
+
 // Returns the worst point on a span's known ground, if it has any. In a span that runs into a hole,
 // that's the place where it starts, unless that's an antenna's foot.
 fn Link.point(self, index: Coordinate) -> Point? {
@@ -276,7 +356,7 @@ fn Link.point(self, index: Coordinate) -> Point? {
   claim never panics
   claim terminates
   claim (result is none) == not @has_point(index)
-  claim if result is some(point) { point.clearance == @least_clearance(index) }
+  claim if result is some(point) { point.clearance == @known_part_clearance(index) }
   claim if result is some(point) and index > 0 { point.clearance <= @clearance(@place(index)) }
 
   if not @is_span_known(index) {
@@ -301,74 +381,6 @@ fn Link.point_at(self, place: Place, nearest_step: Coordinate) -> Point {
   }
 }
 
-// A blocked link may have unknown ground too, which its class doesn't show.
-pub fn Link.has_unknown_ground(self) -> Bool {
-  claim never panics
-  claim terminates
-  claim result == not @is_all_known()
-
-  for step in 0..@span_count() {
-    if not @is_known(step) { return true }
-  }
-
-  false
-}
-
-pub fn Link.class(self, required: Percent) -> Class {
-  claim never panics
-  claim terminates
-  claim (result == :blocked) == not @is_sight_line_open()
-  claim (result == :unknown) == (@is_sight_line_open() and not @is_all_known())
-  claim (result == :partial)
-    == (@is_sight_line_open() and @is_all_known() and @has_terrain_in_zone(required))
-
-  if @span_count() == 0 { return :clear }
-
-  // This starts at the far end, since a low receiver is most often hidden by a hill near it.
-  // Keeping each place for the next span saves working it out twice.
-  var is_partial = false, is_unknown = false
-  var previous: Place? = @place(@span_count())
-  for index in reverse 0..@span_count() {
-    invariant (previous is not none) == @is_known(index)
-    invariant if previous is some(to) { identical(to, @place(index)) }
-    invariant every done in index..@span_count() {
-      if @is_span_known(done) { @span_clearance(done) > 0.0 }
-    }
-
-    invariant every done in max(index, 1)..@span_count() {
-      if @is_known(done) { @clearance(@place(done)) > 0.0 }
-    }
-
-    invariant is_unknown == any done in index..@span_count() { not @is_known(done) }
-    invariant is_partial == any done in index..@span_count() {
-      @is_span_known(done) and @span_clearance(done) < required
-    }
-
-    // Known ground beyond a hole may still block the link.
-    if not @is_known(index) {
-      is_unknown = true
-      previous = none
-      continue
-    }
-
-    // Most blocked links are blocked at a cell, whose gap is quicker to test than a whole span.
-    from = @place(index)
-    if index > 0 and @gap(from) <= 0.0 { return :blocked }
-
-    if previous is some(to) {
-      clearance = @clearance(@worst_place(index, Span { from, to }))
-      if clearance <= 0.0 { return :blocked }
-      if clearance < required { is_partial = true }
-    } else if index > 0 and @clearance(from) <= 0.0 {
-      return :blocked
-    }
-
-    previous = from
-  }
-
-  if is_unknown { :unknown } else if is_partial { :partial } else { :clear }
-}
-
 // Returns the point on known ground with the least clearance. That needn't be the point with the
 // smallest gap, since the zone is widest in the middle. It's none if both antennas are in one cell,
 // or if no ground between them is known.
@@ -379,7 +391,7 @@ pub fn Link.worst_point(self) -> Point? {
   claim if @is_all_known() { (result is none) == (@profile.from == @profile.to) }
   claim if result is some(worst) {
     every index in 0..@span_count() {
-      if @is_span_known(index) { worst.clearance <= @span_clearance(index) }
+      if @is_span_known(index) { worst.clearance <= @whole_span_clearance(index) }
     }
   }
 
@@ -393,7 +405,7 @@ pub fn Link.worst_point(self) -> Point? {
     any index in 0..@span_count() {
       @has_point(index)
         and identical(result, @point(index))
-        and worst.clearance == @least_clearance(index)
+        and worst.clearance == @known_part_clearance(index)
     }
   }
 

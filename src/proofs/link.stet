@@ -3,22 +3,26 @@ part of link
 
 // The terms that the claims use, here and in link.stet
 
+// A span has a tested point if all of its ground is known. One that runs into a hole is tested
+// where it starts, unless that's unknown too, or is an antenna's foot.
 spec fn Link.has_point(self, index: Coordinate) -> Bool {
   require index < @span_count()
 
   @is_span_known(index) or (index > 0 and @is_known(index))
 }
 
-spec fn Link.span_clearance(self, index: Coordinate) -> Clearance {
+// The clearance at the worst place in a span whose ground is all known.
+spec fn Link.whole_span_clearance(self, index: Coordinate) -> Clearance {
   require index < @span_count(), @is_span_known(index)
 
   @clearance(@worst_place(index, @span(index)))
 }
 
-spec fn Link.least_clearance(self, index: Coordinate) -> Clearance {
+// The clearance at any span's tested point, even if a hole leaves only its start known.
+spec fn Link.known_part_clearance(self, index: Coordinate) -> Clearance {
   require index < @span_count(), @has_point(index)
 
-  if @is_span_known(index) { @span_clearance(index) } else { @clearance(@place(index)) }
+  if @is_span_known(index) { @whole_span_clearance(index) } else { @clearance(@place(index)) }
 }
 
 spec fn Link.is_sight_line_open(self) -> Bool {
@@ -26,7 +30,7 @@ spec fn Link.is_sight_line_open(self) -> Bool {
     if @is_known(step) { @clearance(@place(step)) > 0.0 }
   })
     and every index in 0..@span_count() {
-      if @is_span_known(index) { @span_clearance(index) > 0.0 }
+      if @is_span_known(index) { @whole_span_clearance(index) > 0.0 }
     }
 }
 
@@ -35,7 +39,9 @@ pub spec fn Link.is_all_known(self) -> Bool {
 }
 
 spec fn Link.has_terrain_in_zone(self, required: Percent) -> Bool {
-  any index in 0..@span_count() { @is_span_known(index) and @span_clearance(index) < required }
+  any index in 0..@span_count() {
+    @is_span_known(index) and @whole_span_clearance(index) < required
+  }
 }
 
 // The offset is `step / steps` of the way along a path. The 5 mm allows for rounding.
@@ -49,7 +55,8 @@ spec fn Link.can_test(self, place: Place) -> Bool {
   @span_count() > 0 and place.offset.abs() <= @length / 2.0 - 0.01 and place.headroom.abs() <= 1e8
 }
 
-// The rules
+// The rules. They follow from the claims of `Link.class` and `Link.worst_point`, which say in the
+// terms above what class a link has, and which of its points is the worst.
 
 // A row of the table can't contradict itself. An unknown link's row has no clearance.
 pub proof fn the_worst_point_explains_the_class(link: Link, required: Percent) {
@@ -246,7 +253,8 @@ proof fn a_known_place_stays(link: Link, filled: Link, step: Coordinate) {
 
 proof fn a_known_span_stays(link: Link, filled: Link, index: Coordinate) {
   require link.is_filled_as(filled), index < link.span_count(), link.is_span_known(index)
-  claim filled.is_span_known(index) and filled.span_clearance(index) == link.span_clearance(index)
+  claim filled.is_span_known(index)
+    and filled.whole_span_clearance(index) == link.whole_span_clearance(index)
 
   a_known_place_stays(link, filled, index)
   a_known_place_stays(link, filled, index + 1)
@@ -264,7 +272,8 @@ proof fn known_ground_stays(link: Link, filled: Link) {
 
   claim every index in 0..link.span_count() {
     if link.is_span_known(index) {
-      filled.is_span_known(index) and filled.span_clearance(index) == link.span_clearance(index)
+      filled.is_span_known(index)
+        and filled.whole_span_clearance(index) == link.whole_span_clearance(index)
     }
   } by {
     if link.is_span_known(index) { a_known_span_stays(link, filled, index) }
