@@ -4,7 +4,6 @@ import io
 import system
 import unix { Stderr }
 import ./backdrop
-import ./coverage { Coverage }
 import ./elevations { Elevations }
 import ./grid { Grid, Side }
 import ./image
@@ -13,7 +12,7 @@ import ./marks
 import ./masts { Advice }
 import ./report
 import ./site
-import ./survey { Hop, Survey }
+import ./survey { Survey }
 import ./terrain { Height, Landscape, Length, Percent, Terrain }
 
 // Maps where transmitters reach over real or generated hills, and lists the links between sites.
@@ -171,34 +170,12 @@ fn run(options: Options) {
   map_takes_stdout = is_standard_output(options.out.path())
   io.save_or_print(options.out.path(), add => add(picture.to_ppm()))
   advice: List<Advice> = if options.masts { masts.advise_all(area, hops) } else { [] }
-  print_report(report_text(area, coverage, hops, advice), map_takes_stdout)
+  print_report(report.full_text(area, coverage, hops, advice), map_takes_stdout)
 }
 
 // A path that can't be examined counts as a file of its own. If it's unusable, the save says why.
 fn is_standard_output(path: Path) -> Bool {
   io.is_same_file(path, "/dev/stdout") catch _ { false }
-}
-
-fn report_text(area: Survey, coverage: Coverage, hops: [Hop], advice: [Advice]) -> Text {
-  var sections: List<Text> = [
-    report.terrain_summary(area) + report.coverage_summary(area, coverage),
-  ]
-  if not area.sites.is_empty() { sections.push(report.site_table(area)) }
-  if not hops.is_empty() { sections.push(report.link_table(area, hops)) }
-  if not advice.is_empty() { sections.push(report.mast_table(advice)) }
-  sections.join("\n")
-}
-
-pub proof fn masts_only_add_to_the_report(
-  area: Survey,
-  coverage: Coverage,
-  hops: [Hop],
-  advice: [Advice],
-) {
-  claim if report_text(area, coverage, hops, advice) returns advised
-      and report_text(area, coverage, hops, []) returns plain {
-    advised.starts_with(plain)
-  }
 }
 
 // The report never shares a stream with the map, where it would become part of the PPM's body.

@@ -6,14 +6,34 @@ import ./link { Class }
 import ./masts { Advice, Mast }
 import ./survey { Hop, Survey }
 
-pub fn terrain_summary(survey: Survey) -> Text {
+pub fn full_text(survey: Survey, coverage: Coverage, hops: [Hop], advice: [Advice]) -> Text {
+  var sections: List<Text> = [terrain_summary(survey) + coverage_summary(survey, coverage)]
+  if not survey.sites.is_empty() { sections.push(site_table(survey)) }
+  if not hops.is_empty() { sections.push(link_table(survey, hops)) }
+  if not advice.is_empty() { sections.push(mast_table(advice)) }
+  sections.join("\n")
+}
+
+pub proof fn masts_only_add_to_the_report(
+  survey: Survey,
+  coverage: Coverage,
+  hops: [Hop],
+  advice: [Advice],
+) {
+  claim if full_text(survey, coverage, hops, advice) returns advised
+      and full_text(survey, coverage, hops, []) returns plain {
+    advised.starts_with(plain)
+  }
+}
+
+fn terrain_summary(survey: Survey) -> Text {
   ground = survey.terrain
   summit = ground.summit()
   size = "{ground.grid.width} x {ground.grid.height} cells of {ground.cell_size} m"
   "Terrain: {size}, highest at {cell_text(summit)} ({meters(ground.height(summit))})\n"
 }
 
-pub fn coverage_summary(survey: Survey, coverage: Coverage) -> Text {
+fn coverage_summary(survey: Survey, coverage: Coverage) -> Text {
   var classes: List<Class> = [:clear, :partial, :blocked]
   if survey.terrain.has_holes() { classes.push(:unknown) }
   shares = classes.map(class => {
@@ -24,7 +44,7 @@ pub fn coverage_summary(survey: Survey, coverage: Coverage) -> Text {
   "Coverage at {survey.receiver_height} m above the ground: {shares.join(", ")}\n"
 }
 
-pub fn site_table(survey: Survey) -> Text {
+fn site_table(survey: Survey) -> Text {
   var rows: List<List<Text>> = [["#", "Site", "Role", "Cell", "Ground", "Antenna"]]
   for index, site in survey.sites {
     cell = site.antenna.cell
@@ -36,7 +56,7 @@ pub fn site_table(survey: Survey) -> Text {
   unicode.format_table(rows, [:right, :left, :left, :left, :right, :right])
 }
 
-pub fn link_table(survey: Survey, hops: [Hop]) -> Text {
+fn link_table(survey: Survey, hops: [Hop]) -> Text {
   var rows: List<List<Text>> = [
     ["From", "To", "Length", "Class", "Worst cell", "At", "Gap", "Zone", "Clearance"],
   ]
@@ -76,7 +96,7 @@ fn link_row(hop: Hop) -> List<Text> {
   row
 }
 
-pub fn mast_table(advice: [Advice]) -> Text {
+fn mast_table(advice: [Advice]) -> Text {
   var rows: List<List<Text>> = [["From", "To", "From's antenna", "To's antenna"]]
   for row in advice {
     rows.push([row.from.name, row.to.name, mast_text(row.from_mast), mast_text(row.to_mast)])
