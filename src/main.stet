@@ -5,7 +5,8 @@ import system
 import unix { Stderr }
 import ./backdrop
 import ./elevations { Elevations }
-import ./grid { Grid, Side }
+import ./grid { Grid }
+import ./hills
 import ./image
 import ./link { Megahertz, Radio }
 import ./marks
@@ -13,7 +14,7 @@ import ./masts { Advice }
 import ./report
 import ./site
 import ./survey { Survey }
-import ./terrain { Height, Landscape, Length, Percent, Terrain }
+import ./terrain { Height, Percent }
 
 // Maps where transmitters reach over real or generated hills, and lists the links between sites.
 data Options {
@@ -27,16 +28,9 @@ data Options {
   // an ESRI ASCII grid, in place of the next eight options. A site's X,Y may then be in its
   // coordinates, as in 500350E,4100050N
   elevations: cli.File?,
-  width: Side?,            // the map's size from west to east (640 by default)
-  height: Side?,           // the map's size from north to south (480 by default)
-  cell_size: Length?,      // the side of a cell (30 by default)
-  seed: u64?,              // chooses the terrain (1 by default)
-  relief: Height?,         // the most that the ground can rise (500 by default)
-  ridge_spacing: Length?,  // about how far apart the ridges are (8000 by default)
-  ridges: Percent?,        // from 0 for round hills to 100 for sharp ridges (70 by default)
-  roughness: Percent?,     // from 0 for smooth ground to 100 for crags (50 by default)
-  no_marks: Bool,          // leave the sites and links off the map
-  masts: Bool,             // list the antenna heights that would make each obstructed link clear
+  hills: hills.Settings,
+  no_marks: Bool,  // leave the sites and links off the map
+  masts: Bool,     // list the antenna heights that would make each obstructed link clear
 }
 
 Options is cli.Cli {
@@ -46,47 +40,12 @@ Options is cli.Cli {
   frequency as "-f --frequency MHZ",
   clearance as "--clearance PERCENT",
   receiver_height as "--receiver-height METERS",
-  elevations as "--elevations FILE",
-  width as "--width CELLS",
-  height as "--height CELLS",
-  cell_size as "--cell-size METERS",
-  relief as "--relief METERS",
-  ridge_spacing as "--ridge-spacing METERS",
-  ridges as "--ridges PERCENT",
-  roughness as "--roughness PERCENT"
+  elevations as "--elevations FILE"
 }
 
 // Why a run can't use its elevation file.
 data Unreadable { cause: io.Error }
 data Refusal { message: Text }
-
-// The hills' defaults aren't in Options, which has to show whether each setting was given.
-fn Options.grid(self) -> Grid { Grid { width: @width else 640, height: @height else 480 } }
-
-fn Options.hills(self) -> Terrain {
-  landscape = Landscape {
-    seed: @seed else 1,
-    relief: @relief else 500.0,
-    ridge_spacing: @ridge_spacing else 8000.0,
-    ridges: @ridges else 70.0,
-    roughness: @roughness else 50.0,
-  }
-
-  terrain.generate(landscape, @grid(), @cell_size else 30.0)
-}
-
-// Returns the first option that was given and is only for generated hills.
-fn Options.hill_option(self) -> Str? {
-  if @width is not none { return "--width" }
-  if @height is not none { return "--height" }
-  if @cell_size is not none { return "--cell-size" }
-  if @seed is not none { return "--seed" }
-  if @relief is not none { return "--relief" }
-  if @ridge_spacing is not none { return "--ridge-spacing" }
-  if @ridges is not none { return "--ridges" }
-  if @roughness is not none { return "--roughness" }
-  none
-}
 
 fn read_elevations(file: cli.File, out: cli.File) -> Elevations {
   bytes = io.read(file.path()) catch cause { fail Unreadable { cause } }
@@ -111,13 +70,13 @@ fn Options.survey(self) -> Survey {
   }
 
   claim if succeeds and @elevations is none {
-    result.terrain.grid == Grid { width: @width else 640, height: @height else 480 }
-      and result.terrain.cell_size == (@cell_size else 30.0)
+    result.terrain.grid == Grid { width: @hills.width else 640, height: @hills.height else 480 }
+      and result.terrain.cell_size == (@hills.cell_size else 30.0)
   }
 
   radio = Radio { frequency: @frequency, required: @clearance }
   if @elevations is some(file) {
-    if @hill_option() is some(option) {
+    if @hills.first_given() is some(option) {
       fail Refusal { message: "{option} is for generated hills, and can't go with --elevations" }
     }
 
@@ -127,15 +86,16 @@ fn Options.survey(self) -> Survey {
   }
 
   // The sites are read first, so that a bad one is refused before the hills are made.
-  sites = site.parse_all(@transmitters, @receivers, @grid())
-  Survey { terrain: @hills(), radio, sites, receiver_height: @receiver_height }
+  sites = site.parse_all(@transmitters, @receivers, @hills.grid())
+  Survey { terrain: @hills.generate(), radio, sites, receiver_height: @receiver_height }
 }
 
 fn run(options: Options) {
   // The picture that's encoded has the size that was asked for.
   claim before image.Image.to_ppm(picture) {
     if options.elevations is none {
-      picture.grid == Grid { width: options.width else 640, height: options.height else 480 }
+      picture.grid
+        == Grid { width: options.hills.width else 640, height: options.hills.height else 480 }
     } else {
       any elevations.parse(_) returned ground { picture.grid == ground.terrain.grid }
     }
