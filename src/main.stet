@@ -12,9 +12,9 @@ import ./link { Megahertz, Radio }
 import ./marks
 import ./masts { Advice }
 import ./report
-import ./site
+import ./site { Site }
 import ./survey { Survey }
-import ./terrain { Height, Percent }
+import ./terrain { Height, Percent, Terrain }
 
 // Maps where transmitters reach over real or generated hills, and lists the links between sites.
 data Options {
@@ -74,20 +74,29 @@ fn Options.survey(self) -> Survey {
       and result.terrain.cell_size == (@hills.cell_size else 30.0)
   }
 
-  radio = Radio { frequency: @frequency, required: @clearance }
-  if @elevations is some(file) {
-    if @hills.first_given() is some(option) {
-      fail Refusal { message: "{option} is for generated hills, and can't go with --elevations" }
-    }
-
-    ground = read_elevations(file, @out)
-    sites = site.parse_all(@transmitters, @receivers, ground.terrain.grid, ground)
-    return Survey { terrain: take ground.terrain, radio, sites, receiver_height: @receiver_height }
+  (ground, sites) = match @elevations {
+    some(file) => @file_and_sites(file)
+    none => @hills_and_sites()
   }
 
-  // The sites are read first, so that a bad one is refused before the hills are made.
-  sites = site.parse_all(@transmitters, @receivers, @hills.grid())
-  Survey { terrain: @hills.generate(), radio, sites, receiver_height: @receiver_height }
+  radio = Radio { frequency: @frequency, required: @clearance }
+  Survey { terrain: ground, radio, sites, receiver_height: @receiver_height }
+}
+
+fn Options.file_and_sites(self, file: cli.File) -> (Terrain, List<Site>) {
+  if @hills.first_given() is some(option) {
+    fail Refusal { message: "{option} is for generated hills, and can't go with --elevations" }
+  }
+
+  ground = read_elevations(file, @out)
+  sites = site.parse_all(@transmitters, @receivers, :file(ground))
+  (take ground.terrain, sites)
+}
+
+// The sites are read first, so that a bad one is refused before the hills are made.
+fn Options.hills_and_sites(self) -> (Terrain, List<Site>) {
+  sites = site.parse_all(@transmitters, @receivers, :hills(@hills.grid()))
+  (@hills.generate(), sites)
 }
 
 fn run(options: Options) {

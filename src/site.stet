@@ -22,25 +22,35 @@ pub table Problem | message: Str {
 
 pub data InvalidSite { role: Role, text: Text, problem: Problem }
 
+// What the sites stand on. Generated hills have no holes or coordinates, so their grid is enough,
+// and a site can be read before they're made.
+pub type Basemap = hills(Grid) | file(read Elevations)
+
+fn Basemap.grid(self) -> Grid {
+  match self {
+    :hills(grid) => grid
+    :file(file) => file.terrain.grid
+  }
+}
+
 // Reads sites such as "Bald Knob,120,45,30", or with a file, "School,500350E,4100050N,8". The
 // transmitters come first in the result.
-pub fn parse_all(
-  transmitters: [Text],
-  receivers: [Text],
-  grid: Grid,
-  file: read Elevations? = none,
-) -> List<Site> {
+pub fn parse_all(transmitters: [Text], receivers: [Text], map: Basemap) -> List<Site> {
   claim if succeeds { result.size == transmitters.size + receivers.size }
   claim if succeeds {
     every index, site in result { (site.role == :transmitter) == (index < transmitters.size) }
   }
 
-  claim if succeeds {
+  claim if succeeds and map is :hills(grid) {
     every site in result { grid.has(site.antenna.cell) }
   }
 
-  claim if succeeds and file is some(source) {
-    every site in result { not source.terrain.is_hole(site.antenna.cell) }
+  claim if succeeds and map is :file(file) {
+    every site in result { file.terrain.grid.has(site.antenna.cell) }
+  }
+
+  claim if succeeds and map is :file(file) {
+    every site in result { not file.terrain.is_hole(site.antenna.cell) }
   }
 
   claim if succeeds {
@@ -50,13 +60,13 @@ pub fn parse_all(
   }
 
   var sites = List<Site>()
-  for text in transmitters { add(edit sites, text, :transmitter, grid, file) }
-  for text in receivers { add(edit sites, text, :receiver, grid, file) }
+  for text in transmitters { add(edit sites, text, :transmitter, map) }
+  for text in receivers { add(edit sites, text, :receiver, map) }
   sites
 }
 
-fn add(edit sites: List<Site>, text: Str, role: Role, grid: Grid, file: read Elevations?) {
-  site = parse(text, role, grid, file) catch problem { fail InvalidSite { role, text, problem } }
+fn add(edit sites: List<Site>, text: Str, role: Role, map: Basemap) {
+  site = parse(text, role, map) catch problem { fail InvalidSite { role, text, problem } }
   if sites.any(other => other.name == site.name) {
     fail InvalidSite { role, text, problem: :name_taken }
   }
@@ -64,27 +74,27 @@ fn add(edit sites: List<Site>, text: Str, role: Role, grid: Grid, file: read Ele
   sites.push(site)
 }
 
-fn parse(text: Str, role: Role, grid: Grid, file: read Elevations? = none) -> Site {
-  claim if succeeds { grid.has(result.antenna.cell) }
+fn parse(text: Str, role: Role, map: Basemap) -> Site {
+  claim if succeeds { map.grid().has(result.antenna.cell) }
 
   fields = text.split(',').map(field => field.trim())
   [name, x, y, height] = fields else fail Problem.bad_form
   if name.is_empty() { fail Problem.bad_form }
 
   is_point = [x, y].any(field => field.ends_with("E") or field.ends_with("N"))
-  cell = if is_point { parse_point(x, y, grid, file) } else { parse_cell(x, y, grid) }
-  if file is some(source) and source.terrain.is_hole(cell) { fail Problem.on_hole }
+  cell = if is_point { parse_point(x, y, map) } else { parse_cell(x, y, map.grid()) }
+  if map is :file(file) and file.terrain.is_hole(cell) { fail Problem.on_hole }
 
   meters = height.to_float() else fail Problem.bad_height
   antenna = Antenna { cell, height: Height.of(meters) else fail Problem.bad_height }
   Site { name, role, antenna }
 }
 
-fn parse_point(x: Str, y: Str, grid: Grid, file: read Elevations?) -> Cell {
-  some(source) = file else fail Problem.no_file
+fn parse_point(x: Str, y: Str, map: Basemap) -> Cell {
+  :file(file) = map else fail Problem.no_file
   east = parse_meters(x, "E") else fail Problem.bad_point
   north = parse_meters(y, "N") else fail Problem.bad_point
-  source.frame.cell_at(grid, east, north) else fail Problem.point_off_map
+  file.frame.cell_at(file.terrain.grid, east, north) else fail Problem.point_off_map
 }
 
 fn parse_meters(text: Str, suffix: Str) -> Meters? { Meters.read(try text.strip_suffix(suffix)) }

@@ -1,4 +1,4 @@
-const map = Grid { width: 20, height: 10 }
+const map = Basemap.hills(Grid { width: 20, height: 10 })
 
 test "a site has a name, a cell and an antenna height" {
   antenna = Antenna { cell: Cell { x: 19, y: 9 }, height: 7.5 }
@@ -42,7 +42,7 @@ fn small_file() -> Elevations {
 
 fn cell_on_file(text: Str) -> Cell {
   file = small_file()
-  parse(text, :receiver, file.terrain.grid, file).antenna.cell
+  parse(text, :receiver, :file(file)).antenna.cell
 }
 
 test "with a file, a site may be given in its coordinates, or still by its cell" {
