@@ -15,19 +15,23 @@ pub data Elevations { terrain: Terrain, frame: Frame }
 
 pub data Malformed { line: Int, problem: Text }
 
+// A file with several mistakes is refused for the one that the earliest step finds.
 pub fn parse(bytes: [u8]) -> Elevations {
   var words = Words { bytes: bytes.strip_prefix(byte_order_mark) else bytes }
   header = read_header(edit words)
-  grid = Grid { width: header.get(:columns).side(), height: header.get(:rows).side() }
+  grid = header.grid()
   cell_size = header.get(:cell_size).cell_size()
-  frame = Frame {
-    west: header.get(:west).origin(),
-    south: header.get(:south).origin(),
-    cell_size: header.get(:cell_size).meters(),
-  }
+  frame = header.frame()
 
-  no_data = header.entries.get(:no_data).map(entry => NoData.of(entry.number))
-  heights_start = words.end
+  // `words` stays at the first height, since each step that reads the heights takes its own copy.
+  ground = read_heights(words, grid, cell_size, header.no_data())
+  refuse_all_holes(header, ground)
+  refuse_swapped(header, grid, words)
+  Elevations { terrain: ground, frame }
+}
+
+// Reads exactly one height for each cell.
+fn read_heights(take words: Words, grid: Grid, cell_size: Length, no_data: NoData?) -> Terrain {
   ground = Terrain.in_order(grid, cell_size, index => {
     word = words.next()
       else fail words.error("the file ends after {index} of its {size_text(grid)} heights")
@@ -40,17 +44,24 @@ pub fn parse(bytes: [u8]) -> Elevations {
     fail words.error("{quoted(word)} comes after the last of the {size_text(grid)} heights")
   }
 
+  ground
+}
+
+fn refuse_all_holes(header: Header, ground: Terrain) {
   if ground.is_hole(ground.summit()) {
     fail header.get(:no_data).error("equals every height, so the file is all holes")
   }
+}
 
-  // This comes last, since it counts on the file having the right number of heights.
-  if looks_swapped(grid, Words { ..words, end: heights_start }) {
-    shape = "{grid.width} lines of {grid.height}"
-    fail header.get(:columns).error("and nrows look swapped: the heights are in {shape}")
+// This counts on the file having the right number of heights.
+fn refuse_swapped(header: Header, grid: Grid, heights: Words) {
+  if not looks_swapped(grid, heights) { return }
+
+  shape = "{grid.width} lines of {grid.height}"
+  fail Malformed {
+    line: header.get(:columns).line,
+    problem: "ncols and nrows look swapped: the heights are in {shape}",
   }
-
-  Elevations { terrain: ground, frame }
 }
 
 // Rows may wrap anywhere, so a swap only shows if every line is as long as a column. A single row
@@ -145,6 +156,20 @@ fn Header.get(self, field: Field) -> Entry {
     else fail Malformed { line: @last_line, problem: "the header ends without {field.keys}" }
 }
 
+fn Header.grid(self) -> Grid {
+  Grid { width: @get(:columns).side(), height: @get(:rows).side() }
+}
+
+fn Header.frame(self) -> Frame {
+  Frame {
+    west: @get(:west).origin(),
+    south: @get(:south).origin(),
+    cell_size: @get(:cell_size).meters(),
+  }
+}
+
+fn Header.no_data(self) -> NoData? { @entries.get(:no_data).map(entry => NoData.of(entry.number)) }
+
 fn Entry.error(self, problem: Str) -> Malformed {
   Malformed { line: @line, problem: "{@key} {problem}" }
 }
@@ -156,12 +181,15 @@ fn Entry.side(self) -> Side {
 }
 
 fn Entry.cell_size(self) -> Length {
-  meters = @number.to_float() else fail @error("has to be from 0.1 to 1,000,000 meters")
-  if meters < 0.1 {
-    fail @error("is under 0.1 meters. Degrees must be converted to meters")
+  if @number.to_float() is some(meters) {
+    if meters < 0.1 {
+      fail @error("is under 0.1 meters. Degrees must be converted to meters")
+    }
+
+    if Length.of(meters) is some(length) { return length }
   }
 
-  Length.of(meters) else fail @error("has to be from 0.1 to 1,000,000 meters")
+  fail @error(terrain.length_rule)
 }
 
 fn Entry.meters(self) -> Meters { Meters.read(@number) else fail @error("is too large") }

@@ -8,6 +8,9 @@ pub type Length = F64 where 0.1 <= it <= 1_000_000.0, "has to be from 0.1 to 1,0
 pub type Height = F64 where 0.0 <= it <= 100_000.0, "has to be from 0 to 100,000 meters"
 pub type Percent = F64 where 0.0 <= it <= 100.0, "has to be from 0 to 100 percent"
 
+// Length's message, for code that tests a number itself. A `where` can only have a literal.
+pub const length_rule = "has to be from 0.1 to 1,000,000 meters"
+
 // Any ground's height. Generated ground stays far inside this, between 0 and the relief.
 pub type Altitude = F64 where -1_000_000.0 <= it <= 1_000_000.0
 

@@ -162,6 +162,15 @@ test "a malformed file is named, with the line and what's wrong" with scenarios 
   expect_refusal("{small_header}10 11 12\n13 -9999 15\n", "-t Knob,0,0,20", message)
 }
 
+test "a cell size that's too large breaks the same rule in a file as in an option" with scenarios {
+  rule = "has to be from 0.1 to 1,000,000 meters"
+  with_tool(() => {
+    write_file("hills.asc", header(1, 1, cell_size: 1_000_001) + "0")
+    expect run_command("{on_file} -f 915").stderr.contains(rule)
+    expect run_command("-o map.ppm -f 915 --cell-size 1000001").stderr.contains(rule)
+  })
+}
+
 test "a file whose ncols and nrows are swapped is refused" with scenarios {
   message = `"hills.asc", line 1: ncols and nrows look swapped: the heights are in 4 lines of 3`
   file = header(4, 3, cell_size: 100) + "0 0 0\n50 50 50\n0 0 0\n0 0 0\n"
