@@ -1,4 +1,5 @@
 import ./grid { Grid }
+import ./helpers { strip }
 import ./link { Antenna, Radio }
 
 fn light_on_plane(rise_east: F64, rise_south: F64, cell: Cell = Cell { x: 1, y: 1 }) -> F32 {
@@ -26,7 +27,7 @@ test "the light depends on the slope, whatever the cell size or the map's width"
 
 test "the map lights each cell by its own slope, and high ground is paler" {
   heights = [0.0, 0.0, 50.0, 100.0, 100.0, 100.0, 50.0, 0.0, 0.0]
-  ground = Terrain(Grid { width: 9, height: 1 }, 200.0, cell => heights[cell.x])
+  ground = strip(heights, 200.0)
   picture = draw(ground, Coverage(ground, Radio { frequency: 146.0, required: 60.0 }, [], 10.0))
   reds = List.filled_by(9, x => picture.pixel(Cell { x, y: 0 }).red)
   (valley, west_face, top, east_face) = (reds[0], reds[2], reds[4], reds[6])
@@ -60,7 +61,7 @@ test "in any light, clear cells are green, partly obstructed ones amber and bloc
 
 // Returns the map of a row of cells, with no transmitter.
 fn draw_row(heights: [F64]) -> List<image.Pixel> {
-  ground = Terrain(Grid { width: heights.size, height: 1 }, 200.0, cell => heights[cell.x])
+  ground = strip(heights, 200.0)
   picture = draw(ground, Coverage(ground, Radio { frequency: 146.0, required: 60.0 }, [], 10.0))
   List.filled_by(heights.size, x => picture.pixel(Cell { x, y: 0 }))
 }

@@ -1,22 +1,9 @@
 import random
 import ./grid { Grid }
-
-// At this frequency the wavelength is 1 m.
-const one_meter: Megahertz = 299.792458
-
-// Returns a single row of cells.
-fn strip(heights: [F64], cell_size: F64) -> Terrain {
-  Terrain(Grid { width: heights.size, height: 1 }, cell_size, cell => heights[cell.x])
-}
+import ./helpers { antenna_at, ground_of, nodata, one_meter, strip }
 
 fn end_to_end(ground: Terrain, height: Height, frequency: Megahertz = one_meter) -> Link {
-  far_end = Cell { x: ground.grid.width - 1, y: 0 }
-  Link(
-    ground,
-    Antenna { cell: Cell { x: 0, y: 0 }, height },
-    Antenna { cell: far_end, height },
-    frequency,
-  )
+  Link(ground, antenna_at(0, 0, height), antenna_at(ground.grid.width - 1, 0, height), frequency)
 }
 
 test "the zone's radius and the earth's bulge match the handbook formulas" {
@@ -73,9 +60,7 @@ data Mast { x: Position, y: Position, height: u8 }
 
 const square = Grid { width: 16, height: 16 }
 
-fn Mast.antenna(self) -> Antenna {
-  Antenna { cell: Cell { x: @x, y: @y }, height: F64(@height) }
-}
+fn Mast.antenna(self) -> Antenna { antenna_at(@x, @y, F64(@height)) }
 
 fn hills(seed: u64, relief: Height = 150.0, cell_size: F64 = 200.0) -> Terrain {
   landscape = terrain.Landscape {
@@ -276,8 +261,8 @@ type Heights = List<u8> where 2 <= it.size <= 5
 
 test "no class hides ground that's in the way" (heights: Heights, from: u8, to: u8) {
   ground = strip(heights.map(height => F64(height)), each(cell_sizes))
-  a = Antenna { cell: Cell { x: 0, y: 0 }, height: F64(from) / 2.0 }
-  b = Antenna { cell: Cell { x: heights.size - 1, y: 0 }, height: F64(to) / 2.0 }
+  a = antenna_at(0, 0, F64(from) / 2.0)
+  b = antenna_at(heights.size - 1, 0, F64(to) / 2.0)
   class = Link(ground, a, b, 146.0).class(60.0)
   model = ModelPath(ground, a, b, 146.0)
   for distance in spread(0.01, model.length - 0.01, 600) {
@@ -290,8 +275,8 @@ test "no class hides ground that's in the way" (heights: Heights, from: u8, to: 
 test "the least clearance is found over jagged ground" (heights: Heights, from: u8, to: u8) {
   scale = each(0.01, 1.0, 390.0)
   ground = strip(heights.map(height => F64(height) * scale), each(cell_sizes))
-  a = Antenna { cell: Cell { x: 0, y: 0 }, height: F64(from) / 2.0 }
-  b = Antenna { cell: Cell { x: heights.size - 1, y: 0 }, height: F64(to) / 2.0 }
+  a = antenna_at(0, 0, F64(from) / 2.0)
+  b = antenna_at(heights.size - 1, 0, F64(to) / 2.0)
   worst = Link(ground, a, b, 146.0).worst_point() else panic("the ends are apart")
   expect (worst.clearance - ModelPath(ground, a, b, 146.0).least_clearance()).abs() < 1e-4
 }
@@ -307,8 +292,8 @@ test "a level hop's clearance doesn't depend on the cell size" (
   length = each(10.0, 300.0, 27_000.0, 400_000.0)
   clearances = [1, steps].map(count => {
     ground = strip(List.filled(count + 1, 0.0), length / F64(count))
-    a = Antenna { cell: Cell { x: 0, y: 0 }, height: F64(from) / 2.0 }
-    b = Antenna { cell: Cell { x: count, y: 0 }, height: F64(to) / 2.0 }
+    a = antenna_at(0, 0, F64(from) / 2.0)
+    b = antenna_at(count, 0, F64(to) / 2.0)
     (Link(ground, a, b, mhz).worst_point() else panic("the ends are apart")).clearance
   })
 
@@ -319,25 +304,16 @@ test "a level hop's clearance is the same over thousands of cells as over two" {
   (length, height) = (each(3000.0, 27_000.0), each(0.0, 1.5, 30.0))
   clearances = [1, 29_999].map(count => {
     ground = strip(List.filled(count + 1, 0.0), length / F64(count))
-    tower = Antenna { cell: Cell { x: 0, y: 0 }, height: 60.0 }
-    station = Antenna { cell: Cell { x: count, y: 0 }, height }
+    tower = antenna_at(0, 0, 60.0)
+    station = antenna_at(count, 0, height)
     (Link(ground, tower, station, 146.0).worst_point() else panic("the ends are apart")).clearance
   })
 
   expect (clearances[0] - clearances[1]).abs() < 1e-4
 }
 
-// In a list of heights, this stands for a hole.
-const nodata = -9999.0
-
-fn with_holes(heights: [F64], width: Int, cell_size: F64) -> Terrain {
-  Terrain.in_order(Grid { width, height: heights.size / width }, cell_size, index => {
-    if heights[index] == nodata { none } else { heights[index] }
-  })
-}
-
 fn over_holes(heights: [F64], antenna: Height = 20.0) -> (Class, Cell?) {
-  ground = with_holes(heights, heights.size, 200.0)
+  ground = strip(heights, 200.0)
   link = end_to_end(ground, antenna)
   (link.class(60.0), link.worst_point()?.cell)
 }
@@ -359,7 +335,7 @@ test "an antenna's own foot doesn't block a link across a hole" {
 test "a hole counts if it has any share in the ground, and not if the line only passes by" {
   var heights = List.filled(15, 0.0)
   heights[6] = nodata  // This is the cell 1,1.
-  ground = with_holes(heights, 5, 30.0)
+  ground = ground_of(heights, 5, 30.0)
   (from, to, class) = each(
     ((0, 0), (4, 0), Class.clear),  // Along the next row.
     ((0, 1), (1, 0), :clear),       // Past its corner.
@@ -368,8 +344,8 @@ test "a hole counts if it has any share in the ground, and not if the line only 
     ((0, 0), (2, 1), :unknown),     // It has half, from each side.
     ((0, 1), (2, 2), :unknown),
   )
-  a = Antenna { cell: Cell { x: from.0, y: from.1 }, height: 50.0 }
-  b = Antenna { cell: Cell { x: to.0, y: to.1 }, height: 50.0 }
+  a = antenna_at(from.0, from.1, 50.0)
+  b = antenna_at(to.0, to.1, 50.0)
   expect Link(ground, a, b, one_meter).class(60.0) == class
 }
 

@@ -1,4 +1,4 @@
-import ./grid { Cell, Grid }
+import ./helpers { nodata, one_meter, station, strip }
 import ./link { Megahertz, Radio }
 import ./terrain { Percent, Terrain }
 
@@ -11,43 +11,34 @@ test "no height over the limit is advised" {
   expect least_height(height => height > 100_000.0) is :hopeless
 }
 
-// In a list of heights, this stands for a hole.
-const nodata = -9999.0
-
-// Returns a single row of cells, with a site at each end.
-fn strip(heights: [F64], cell_size: F64, from: Height, to: Height, radio: Radio) -> Survey {
-  ground = Terrain.in_order(Grid { width: heights.size, height: 1 }, cell_size, index => {
-    if heights[index] == nodata { none } else { heights[index] }
-  })
-
-  sites = [station("a", 0, from), station("b", heights.size - 1, to)]
+// Returns a survey with a site at each end of a single row of cells.
+fn end_to_end(
+  ground: Terrain,
+  from: Height,
+  to: Height,
+  radio: Radio = Radio { frequency: one_meter, required: 60.0 },
+) -> Survey {
+  sites = [station(0, 0, from), station(ground.grid.width - 1, 0, to, "b")]
   Survey { terrain: ground, radio, sites, receiver_height: 10.0 }
-}
-
-fn station(name: Text, x: Int, height: Height) -> Site {
-  Site { name, role: :receiver, antenna: Antenna { cell: Cell { x, y: 0 }, height } }
 }
 
 fn figures(area: Survey) -> List<(Mast, Mast)> {
   advise_all(area, area.hops()).map(advice => (advice.from_mast, advice.to_mast))
 }
 
-// The wavelength is 1 m.
-const one_meter = Radio { frequency: 299.792458, required: 60.0 }
-
 test "a hill in the middle takes twice its shortfall at either end" {
   // The zone's radius is 10 m at the hill, and the bulge is 2 mm. So the sight line has to pass at
   // 31.002 m, where it's now at 20.
-  expect figures(strip([0.0, 25.0, 0.0], 200.0, 15.0, 25.0, one_meter))
+  expect figures(end_to_end(strip([0.0, 25.0, 0.0], 200.0), 15.0, 25.0))
     == [(:height(371), :height(471))]
 }
 
 test "a clear or unknown link gets no advice" {
-  expect figures(strip([0.0, each(0.0, nodata), 0.0], 200.0, 20.0, 20.0, one_meter)).is_empty()
+  expect figures(end_to_end(strip([0.0, each(0.0, nodata), 0.0], 200.0), 20.0, 20.0)).is_empty()
 }
 
 test "nobody knows what mast clears a blocked link that crosses a hole" {
-  expect figures(strip([0.0, 21.0, nodata, 0.0, 0.0], 200.0, 20.0, 20.0, one_meter))
+  expect figures(end_to_end(strip([0.0, 21.0, nodata, 0.0, 0.0], 200.0), 20.0, 20.0))
     == [(:unknown, :unknown)]
 }
 
@@ -107,7 +98,7 @@ test "each figure is the height that the textbook gives, rounded up" (
   frequency: Megahertz = each(0.003, 146.0, 5800.0)
   radio = Radio { frequency, required }
   (start, end) = (F64(from) / 8.0, F64(to) / 8.0)
-  area = strip(ground, cell_size, start, end, radio)
+  area = end_to_end(strip(ground, cell_size), start, end, radio)
   advice = advise(area, area.sites[0], area.sites[1])
   expect_rounded_up(advice.from_mast, model_height(ground, cell_size, end, radio))
   expect_rounded_up(advice.to_mast, model_height(ground.reversed(), cell_size, start, radio))
