@@ -1,30 +1,31 @@
 import shading
 import ./grid { Grid }
-import ./link { Antenna, Class, Point }
+import ./helpers { station }
+import ./link { Class, Point }
 import ./site { Role }
 
 const blank = Pixel { red: 0, green: 0, blue: 0 }
 
-fn blank_image() -> Image { Image(Grid { width: 80, height: 20 }, _ => shading.black) }
-
-fn station(x: Int, y: Int) -> Site {
-  Site { name: "a", role: :receiver, antenna: Antenna { cell: Cell { x, y }, height: 10.0 } }
+// Returns a blank picture with the marks drawn on it.
+fn marked(grid: Grid, sites: [Site], hops: [Hop] = []) -> Image {
+  var image = Image(grid, _ => shading.black)
+  draw(edit image, sites, hops)
+  image
 }
+
+// The marks only use a hop's ends, its class and its worst point's cell, so the rest is made up.
+fn hop_of(class: Class, from: Site, to: Site, worst_cell: Cell) -> Hop {
+  worst = Point { cell: worst_cell, distance: 1.0, gap: 1.0, zone_radius: 1.0, clearance: 1.0 }
+  Hop { from, to, length: 1.0, class, worst }
+}
+
+const narrow = Grid { width: 80, height: 20 }
 
 // Returns the pixels on a link's first dash, on its second, and just off the line at its worst
 // point.
 fn link_pixels(class: Class) -> List<Pixel> {
-  worst = Point {
-    cell: Cell { x: 50, y: 10 },
-    distance: 1.0,
-    gap: 1.0,
-    zone_radius: 1.0,
-    clearance: 1.0,
-  }
-
-  hop = Hop { from: station(0, 10), to: station(79, 10), length: 1.0, class, worst }
-  var image = blank_image()
-  draw(edit image, [], [hop])
+  hop = hop_of(class, station(0, 10), station(79, 10), Cell { x: 50, y: 10 })
+  image = marked(narrow, [], [hop])
   [(2, 10), (8, 10), (52, 12)].map(((x, y)) => image.pixel(Cell { x, y }))
 }
 
@@ -37,8 +38,7 @@ test "only a partially obstructed link is dashed, and has a cross at its worst p
 
 test "a site and its whole number show even in a corner" {
   site = station(each(0, 79), each(0, 19))
-  var image = blank_image()
-  draw(edit image, [site], [])
+  image = marked(narrow, [site])
   expect image.pixel(site.antenna.cell) == paper
 
   // A quarter of the dot is 8 pixels, and the digit 1 is 10.
@@ -74,22 +74,14 @@ fn sketch(image: Image) -> Text {
 
 test "a transmitter is a triangle and a receiver a dot, numbered and joined by their links" {
   sites = [Site { ..station(5, 5), role: :transmitter }, station(47, 19), station(5, 23)]
-  worst = Point {
-    cell: Cell { x: 32, y: 14 },
-    distance: 1.0,
-    gap: 1.0,
-    zone_radius: 1.0,
-    clearance: 1.0,
-  }
-
+  worst = Cell { x: 32, y: 14 }
   hops = [
-    Hop { from: sites[0], to: sites[1], length: 1.0, class: :partial, worst },
-    Hop { from: sites[1], to: sites[2], length: 1.0, class: :clear, worst },
-    Hop { from: sites[0], to: sites[2], length: 1.0, class: :blocked, worst },
+    hop_of(:partial, sites[0], sites[1], worst),
+    hop_of(:clear, sites[1], sites[2], worst),
+    hop_of(:blocked, sites[0], sites[2], worst),
   ]
 
-  var image = Image(Grid { width: 66, height: 29 }, _ => shading.black)
-  draw(edit image, sites, hops)
+  image = marked(Grid { width: 66, height: 29 }, sites, hops)
   expected = """
     ....+++...........................................................
     ....+#+........+++................................................
@@ -157,12 +149,6 @@ fn find_number(image: Image, number: Int) -> List<(Int, Int)> {
   }
 
   found
-}
-
-fn marked(grid: Grid, sites: [Site], hops: [Hop] = []) -> Image {
-  var image = Image(grid, _ => shading.black)
-  draw(edit image, sites, hops)
-  image
 }
 
 const roomy = Grid { width: 80, height: 70 }
@@ -254,8 +240,7 @@ test "two sites each have a number, which is nearer to it than to the other" (
 test "a number doesn't hide a worst point near its site" (east: Shift, south: Shift) {
   (home, far) = (station(40, 35), station(79, 69))
   cell = Cell { x: 40 + east, y: 35 + south }
-  worst = Point { cell, distance: 1.0, gap: 1.0, zone_radius: 1.0, clearance: 1.0 }
-  hop = Hop { from: home, to: far, length: 1.0, class: :partial, worst }
+  hop = hop_of(:partial, home, far, cell)
   (bare, numbered) = (marked(roomy, [], [hop]), marked(roomy, [home], [hop]))
   for y in cell.y - 3..=cell.y + 3 {
     for x in cell.x - 3..=cell.x + 3 {
@@ -273,8 +258,7 @@ const crowded = Grid { width: 44, height: 40 }
 // Returns a link from `end` to itself, so that it has one dash there, and its cross at x and y.
 fn crossed_hop(end: Site, x: Int, y: Int) -> Hop {
   cell = Cell { x: x.clamp(0, crowded.width - 1), y: y.clamp(0, crowded.height - 1) }
-  worst = Point { cell, distance: 1.0, gap: 1.0, zone_radius: 1.0, clearance: 1.0 }
-  Hop { from: end, to: end, length: 1.0, class: :partial, worst }
+  hop_of(:partial, end, end, cell)
 }
 
 // Returns the pixels that drawing a number here would change.
