@@ -48,8 +48,8 @@ test "in any light, clear cells are green, partly obstructed ones amber and bloc
 
   grid = Grid { width: 12, height: 9 }
   ground = terrain.generate(landscape, grid, 200.0)
-  mast = Antenna { cell: ground.summit(), height: 20.0 }
-  reach = Coverage(ground, Radio { frequency: 146.0, required: 60.0 }, [mast], 10.0)
+  transmitter = Antenna { cell: ground.summit(), height: 20.0 }
+  reach = Coverage(ground, Radio { frequency: 146.0, required: 60.0 }, [transmitter], 10.0)
   picture = draw(ground, reach)
   for index, class in reach.classes {
     pixel = picture.pixel(grid.cell_at(index))
@@ -87,8 +87,8 @@ test "there's no false cliff beside a hole" {
 
 test "in any light, a hole and the cells that it hides are purple, and no others" {
   ground = plane_with_hole(each(-2.0, 0.0, 0.3), each(-2.0, 0.0, 0.3))
-  mast = Antenna { cell: Cell { x: 0, y: 2 }, height: 20.0 }
-  reach = Coverage(ground, Radio { frequency: 146.0, required: 60.0 }, [mast], 10.0)
+  transmitter = Antenna { cell: Cell { x: 0, y: 2 }, height: 20.0 }
+  reach = Coverage(ground, Radio { frequency: 146.0, required: 60.0 }, [transmitter], 10.0)
   expect reach.classes.count(class => class == :unknown) > 1
 
   picture = draw(ground, reach)

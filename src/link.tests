@@ -56,11 +56,13 @@ test "antennas in one cell have nothing between them" {
 }
 
 type Position = Int where 0 <= it < 16
-data Mast { x: Position, y: Position, height: u8 }
+
+// A generated place for an antenna.
+data Pin { x: Position, y: Position, height: u8 }
 
 const square = Grid { width: 16, height: 16 }
 
-fn Mast.antenna(self) -> Antenna { antenna_at(@x, @y, F64(@height)) }
+fn Pin.antenna(self) -> Antenna { antenna_at(@x, @y, F64(@height)) }
 
 fn hills(seed: u64, relief: Height = 150.0, cell_size: F64 = 200.0) -> Terrain {
   landscape = terrain.Landscape {
@@ -74,14 +76,14 @@ fn hills(seed: u64, relief: Height = 150.0, cell_size: F64 = 200.0) -> Terrain {
   terrain.generate(landscape, square, cell_size)
 }
 
-test "an even slope blocks nothing" (a: Mast, b: Mast, east: i8, south: i8) {
+test "an even slope blocks nothing" (a: Pin, b: Pin, east: i8, south: i8) {
   ground = Terrain(square, 30.0, cell => F64(cell.x * east + cell.y * south))
   from = Antenna { ..a.antenna(), height: 0.1 }
   to = Antenna { ..b.antenna(), height: 0.1 }
   expect Link(ground, from, to, one_meter).class(0.0) == :clear
 }
 
-test "a link is exactly the same from either end" (seed: u64, a: Mast, b: Mast, required: Percent) {
+test "a link is exactly the same from either end" (seed: u64, a: Pin, b: Pin, required: Percent) {
   ground = hills(seed)
   out = Link(ground, a.antenna(), b.antenna(), one_meter)
   back = Link(ground, b.antenna(), a.antenna(), one_meter)
@@ -99,7 +101,7 @@ test "a link is exactly the same from either end" (seed: u64, a: Mast, b: Mast, 
   expect out.class(required) == back.class(required)
 }
 
-test "a taller mast or a higher frequency is never worse" (seed: u64, a: Mast, b: Mast) {
+test "a taller mast or a higher frequency is never worse" (seed: u64, a: Pin, b: Pin) {
   ground = hills(seed)
   rank = Link(ground, a.antenna(), b.antenna(), 146.0).class(60.0).rank
   taller = Antenna { ..a.antenna(), height: F64(a.height) + 10.0 }
@@ -237,8 +239,8 @@ const cell_sizes = [0.1, 3.0, 30.0, 200.0, 2000.0, 9000.0, 40_000.0, 1_000_000.0
 
 test "the worst point is the worst anywhere on the path" (
   seed: u64,
-  a: Mast,
-  b: Mast,
+  a: Pin,
+  b: Pin,
   mhz: Megahertz,
 ) {
   ground = hills(seed, cell_size: each(cell_sizes))
@@ -349,20 +351,20 @@ test "a hole counts if it has any share in the ground, and not if the line only 
   expect Link(ground, a, b, one_meter).class(60.0) == class
 }
 
-// Punches holes in about a fifth of the cells, but not under the masts.
-fn punched(ground: Terrain, seed: u64, masts: [Mast]) -> Terrain {
+// Punches holes in about a fifth of the cells, but not under the pins.
+fn punched(ground: Terrain, seed: u64, pins: [Pin]) -> Terrain {
   var dice = random.new(seed)
   Terrain.in_order(square, ground.cell_size, index => {
     cell = square.cell_at(index)
-    is_hole = dice.below(5) == 0 and not masts.any(mast => mast.antenna().cell == cell)
+    is_hole = dice.below(5) == 0 and not pins.any(pin => pin.antenna().cell == cell)
     if is_hole { none } else { ground.height(cell) }
   })
 }
 
 test "a link with holes has the class and clearance of its known ground, from either end" (
   seed: u64,
-  a: Mast,
-  b: Mast,
+  a: Pin,
+  b: Pin,
 ) {
   if a.antenna().cell == b.antenna().cell { return }
   ground = punched(hills(seed, cell_size: each(30.0, 200.0, 9000.0)), seed, [a, b])
@@ -390,8 +392,8 @@ test "a link with holes has the class and clearance of its known ground, from ei
 
 test "whatever fills the holes, a link that isn't unknown keeps its class" (
   seed: u64,
-  a: Mast,
-  b: Mast,
+  a: Pin,
+  b: Pin,
 ) {
   whole = hills(seed)
   ground = punched(whole, seed, [a, b])

@@ -129,17 +129,17 @@ fn run(options: Options) {
   // Masts are only looked for if they were asked for, and once the map has been written.
   claim before masts.advise_all(_, _) { options.masts and io.save_or_print returned _ }
 
-  area = options.survey()
-  hops = area.hops()
-  coverage = area.coverage()
-  var picture = backdrop.draw(area.terrain, coverage)
-  if not options.no_marks { marks.draw(edit picture, area.sites, hops) }
+  survey = options.survey()
+  hops = survey.hops()
+  coverage = survey.coverage()
+  var picture = backdrop.draw(survey.terrain, coverage)
+  if not options.no_marks { marks.draw(edit picture, survey.sites, hops) }
 
   // This is asked first, since saving replaces a file that standard output may be going to.
   map_takes_stdout = is_standard_output(options.out.path())
   io.save_or_print(options.out.path(), add => add(picture.to_ppm()))
-  advice: List<Advice> = if options.masts { masts.advise_all(area, hops) } else { [] }
-  print_report(report.full_text(area, coverage, hops, advice), map_takes_stdout)
+  advice: List<Advice> = if options.masts { masts.advise_all(survey, hops) } else { [] }
+  print_report(report.full_text(survey, coverage, hops, advice), map_takes_stdout)
 }
 
 // A path that can't be examined counts as a file of its own. If it's unusable, the save says why.

@@ -50,30 +50,30 @@ const digits: List<Text> = [
   ".###...###..#####.####.....#...###...###...#.....###...##...",
 ]
 
-// The rectangle that a shape is drawn in, without its outline.
-data Area { left: Int, top: Int, width: Int, height: Int }
+// Where a shape is drawn, without its outline.
+data Rectangle { left: Int, top: Int, width: Int, height: Int }
 
-fn Area.around(shape: [Text], x: Int, y: Int) -> Area {
+fn Rectangle.around(shape: [Text], x: Int, y: Int) -> Rectangle {
   (width, height) = (shape[0].size, shape.size)
-  Area { left: x - width / 2, top: y - height / 2, width, height }
+  Rectangle { left: x - width / 2, top: y - height / 2, width, height }
 }
 
 // Returns how many pixels lie between the two, across or down, whichever is more. It's negative if
 // they overlap.
-fn Area.gap_to(self, other: Area) -> Int {
+fn Rectangle.gap_to(self, other: Rectangle) -> Int {
   across = max(other.left - (@left + @width), @left - (other.left + other.width))
   down = max(other.top - (@top + @height), @top - (other.top + other.height))
   max(across, down)
 }
 
 // Returns true if a number here would be too close to any of the others.
-fn Area.crowds(self, others: [Area]) -> Bool {
+fn Rectangle.crowds(self, others: [Rectangle]) -> Bool {
   others.any(other => @gap_to(other) < number_spacing)
 }
 
 // Returns true if a number here would cover any red in a cross's square, which the two can share
 // without that. A cross's outline fills the rest of its square, so no dash shows there.
-fn Area.hides_cross(self, number: [Text], square: Area, image: Image) -> Bool {
+fn Rectangle.hides_cross(self, number: [Text], square: Rectangle, image: Image) -> Bool {
   // Most crosses are beyond the reach of the number's outline, so their pixels needn't be read.
   if @gap_to(square) >= outline_width { return false }
 
@@ -87,7 +87,7 @@ fn Area.hides_cross(self, number: [Text], square: Area, image: Image) -> Bool {
 }
 
 // Returns true if the shape or its outline, drawn here, would cover this pixel.
-fn Area.covers(self, shape: [Text], x: Int, y: Int) -> Bool {
+fn Rectangle.covers(self, shape: [Text], x: Int, y: Int) -> Bool {
   for down in -outline_width..=outline_width {
     for across in -outline_width..=outline_width {
       if shape.get(y + down - @top)?.get(x + across - @left) == '#' { return true }
@@ -98,13 +98,13 @@ fn Area.covers(self, shape: [Text], x: Int, y: Int) -> Bool {
 }
 
 // Returns true if a number here is as near to a site in another cell as it is to its own.
-fn Area.is_ambiguous(self, home: Cell, sites: [Site]) -> Bool {
+fn Rectangle.is_ambiguous(self, home: Cell, sites: [Site]) -> Bool {
   sites.any(other => {
     other.antenna.cell != home and @squared_distance(other.antenna.cell) <= @squared_distance(home)
   })
 }
 
-fn Area.squared_distance(self, cell: Cell) -> Int {
+fn Rectangle.squared_distance(self, cell: Cell) -> Int {
   (@left + @width / 2 - cell.x).pow(2) + (@top + @height / 2 - cell.y).pow(2)
 }
 
@@ -135,11 +135,11 @@ fn dash_color(step: Int) -> Pixel {
 }
 
 // Marks the worst point of each partially obstructed link, and returns the crosses' squares.
-fn draw_crosses(edit image: Image, hops: [Hop]) -> List<Area> {
-  var crosses = List<Area>()
+fn draw_crosses(edit image: Image, hops: [Hop]) -> List<Rectangle> {
+  var crosses = List<Rectangle>()
   for hop in hops {
     if hop.class == :partial and hop.worst is some(worst) {
-      square = Area.around(cross, worst.cell.x, worst.cell.y)
+      square = Rectangle.around(cross, worst.cell.x, worst.cell.y)
       stamp(edit image, cross, square, warning, paper)
       crosses.push(square)
     }
@@ -149,15 +149,15 @@ fn draw_crosses(edit image: Image, hops: [Hop]) -> List<Area> {
 }
 
 // Returns where each site's mark is.
-fn draw_sites(edit image: Image, sites: [Site]) -> List<Area> {
-  var site_marks = List<Area>()
+fn draw_sites(edit image: Image, sites: [Site]) -> List<Rectangle> {
+  var site_marks = List<Rectangle>()
   for site in sites {
     shape = match site.role {
       :transmitter => tower
       :receiver => dot
     }
 
-    place = Area.around(shape, site.antenna.cell.x, site.antenna.cell.y)
+    place = Rectangle.around(shape, site.antenna.cell.x, site.antenna.cell.y)
     stamp(edit image, shape, place, paper, ink)
     site_marks.push(place)
   }
@@ -167,7 +167,7 @@ fn draw_sites(edit image: Image, sites: [Site]) -> List<Area> {
 
 // A place is free if it doesn't crowd a site's mark or an earlier number. With no free place, the
 // number is left off, since it would hide one of those.
-fn draw_numbers(edit image: Image, sites: [Site], site_marks: [Area], crosses: [Area]) {
+fn draw_numbers(edit image: Image, sites: [Site], site_marks: [Rectangle], crosses: [Rectangle]) {
   var taken = copy site_marks
   for index, site in sites {
     number = number_shape(index + 1)
@@ -183,13 +183,13 @@ fn draw_numbers(edit image: Image, sites: [Site], site_marks: [Area], crosses: [
 // place allows both. Failing that, it's at least nearest to its site. Failing that, any free place
 // will do, and what it hides isn't weighed, since the rule only covers the nearest places.
 fn choose_place(
-  free: [Area],
+  free: [Rectangle],
   number: [Text],
   home: Cell,
   sites: [Site],
-  crosses: [Area],
+  crosses: [Rectangle],
   image: Image,
-) -> Area? {
+) -> Rectangle? {
   nearest = free.filter(place => not place.is_ambiguous(home, sites))
   harmless = nearest.filter(place => {
     not crosses.any(square => place.hides_cross(number, square, image))
@@ -199,7 +199,7 @@ fn choose_place(
 }
 
 // Returns the first place that keeps its distance from every cross, or else just the first.
-fn roomiest(places: [Area], crosses: [Area]) -> Area? {
+fn roomiest(places: [Rectangle], crosses: [Rectangle]) -> Rectangle? {
   places.first_where(place => not place.crowds(crosses)) else places.first()
 }
 
@@ -212,11 +212,11 @@ fn draw_line(edit image: Image, hop: Hop, spread: Int, color_at: fn(Int) -> Pixe
 }
 
 // Returns the places around a site for its number, best first, each moved to lie wholly on the map.
-fn number_places(shape: [Text], site: Cell, grid: Grid) -> List<Area> {
-  Area { left, top, width, height } = Area.around(shape, site.x, site.y)
+fn number_places(shape: [Text], site: Cell, grid: Grid) -> List<Rectangle> {
+  Rectangle { left, top, width, height } = Rectangle.around(shape, site.x, site.y)
   if width > grid.width or height > grid.height { return [] }
   number_sides.map(((east, south)) => {
-    Area {
+    Rectangle {
       left: (left + east * (width / 2 + number_distance)).clamp(0, grid.width - width),
       top: (top + south * (height / 2 + number_distance)).clamp(0, grid.height - height),
       width,
@@ -238,12 +238,12 @@ fn number_shape(number: Int) -> List<Text> {
 }
 
 // A shape's outline makes it show on any background.
-fn stamp(edit image: Image, shape: [Text], area: Area, fill: Pixel, outline: Pixel) {
+fn stamp(edit image: Image, shape: [Text], place: Rectangle, fill: Pixel, outline: Pixel) {
   for (color, spread) in [(outline, outline_width), (fill, 0)] {
     for row, line in shape {
       for column, symbol in line.bytes {
         if symbol != '#' { continue }
-        draw_square(edit image, area.left + column, area.top + row, spread, color)
+        draw_square(edit image, place.left + column, place.top + row, spread, color)
       }
     }
   }

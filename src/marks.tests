@@ -171,6 +171,8 @@ test "no number is left off for sites that are 24 cells apart" {
 }
 
 type MapSide = Int where 1 <= it <= 60
+
+// A generated place for a site.
 data Pin { x: u8, y: u8, role: Role }
 type Pins = List<Pin> where it.size <= 12
 
@@ -262,7 +264,7 @@ fn crossed_hop(end: Site, x: Int, y: Int) -> Hop {
 }
 
 // Returns the pixels that drawing a number here would change.
-fn changed_by(image: Image, shape: [Text], place: Area) -> List<Cell> {
+fn changed_by(image: Image, shape: [Text], place: Rectangle) -> List<Cell> {
   var after = copy image
   stamp(edit after, shape, place, paper, ink)
   List
@@ -293,7 +295,7 @@ test "a number hides no cross if any place is free, nearest to its site, and hid
 
   (crosses, image) = (marked(crowded, [], hops), marked(crowded, sites, dashed))
   var taken = sites.map(one => {
-    Area.around(
+    Rectangle.around(
       if one.role == :transmitter { tower } else { dot },
       one.antenna.cell.x,
       one.antenna.cell.y,

@@ -23,51 +23,52 @@ pub type Mast =
 pub data Advice { from: Site, to: Site, from_mast: Mast, to_mast: Mast }
 
 // Returns advice for each hop that's blocked or partially obstructed, in order.
-pub fn advise_all(area: Survey, hops: [Hop]) -> List<Advice> {
+pub fn advise_all(survey: Survey, hops: [Hop]) -> List<Advice> {
   spec wanted = hops.filter(hop => hop.class != :clear and hop.class != :unknown)
   claim result.size == wanted.size
-  claim every index, hop in wanted { identical(result[index], advise(area, hop.from, hop.to)) }
+  claim every index, hop in wanted { identical(result[index], advise(survey, hop.from, hop.to)) }
 
   obstructed = hops.filter(hop => hop.class is :blocked | :partial)
-  parallel.map(obstructed, hop => advise(area, hop.from, hop.to))
+  parallel.map(obstructed, hop => advise(survey, hop.from, hop.to))
 }
 
 spec fn with_mast(site: Site, tenths: Tenths) -> Site {
   Site { ..site, antenna: Antenna { cell: site.antenna.cell, height: F64(tenths) / 10.0 } }
 }
 
-fn advise(area: Survey, from: Site, to: Site) -> Advice {
+fn advise(survey: Survey, from: Site, to: Site) -> Advice {
   claim identical(result.from, from) and identical(result.to, to)
 
   // With its figure, a site has a clear link in the table. With a tenth of a meter less, it hasn't.
   claim if result.from_mast is :height(tenths) {
-    area.hop(with_mast(from, tenths), to).class == :clear
-      and if tenths > 0 { area.hop(with_mast(from, tenths - 1), to).class != :clear }
+    survey.hop(with_mast(from, tenths), to).class == :clear
+      and if tenths > 0 { survey.hop(with_mast(from, tenths - 1), to).class != :clear }
   }
 
   claim if result.to_mast is :height(tenths) {
-    area.hop(from, with_mast(to, tenths)).class == :clear
-      and if tenths > 0 { area.hop(from, with_mast(to, tenths - 1)).class != :clear }
+    survey.hop(from, with_mast(to, tenths)).class == :clear
+      and if tenths > 0 { survey.hop(from, with_mast(to, tenths - 1)).class != :clear }
   }
 
   // There's a figure exactly when 100,000 m would do.
   claim (result.from_mast is :height(_))
-    == (area.hop(with_mast(from, 1_000_000), to).class == :clear)
-  claim (result.to_mast is :height(_)) == (area.hop(from, with_mast(to, 1_000_000)).class == :clear)
+    == (survey.hop(with_mast(from, 1_000_000), to).class == :clear)
+  claim (result.to_mast is :height(_))
+    == (survey.hop(from, with_mast(to, 1_000_000)).class == :clear)
 
   // Both ends are unknown if any of the path's ground is, and otherwise neither is.
-  claim if Link(area.terrain, from.antenna, to.antenna, area.radio.frequency) returns path {
+  claim if Link(survey.terrain, from.antenna, to.antenna, survey.radio.frequency) returns path {
     (result.from_mast is :unknown) == not path.is_all_known()
       and (result.to_mast is :unknown) == not path.is_all_known()
   }
 
   (start, end) = (from.antenna, to.antenna)
-  direct = Link(area.terrain, start, end, area.radio.frequency)
+  direct = Link(survey.terrain, start, end, survey.radio.frequency)
   if direct.has_unknown_ground() {
     proof {
-      spec (frequency, required) = (area.radio.frequency, area.radio.required)
-      spec from_raised = Link(area.terrain, with_mast(from, tallest).antenna, end, frequency)
-      spec to_raised = Link(area.terrain, start, with_mast(to, tallest).antenna, frequency)
+      spec (frequency, required) = (survey.radio.frequency, survey.radio.required)
+      spec from_raised = Link(survey.terrain, with_mast(from, tallest).antenna, end, frequency)
+      spec to_raised = Link(survey.terrain, start, with_mast(to, tallest).antenna, frequency)
       link.no_height_clears_unknown_ground(direct, from_raised, required)
       link.no_height_clears_unknown_ground(direct, to_raised, required)
     }
@@ -78,14 +79,14 @@ fn advise(area: Survey, from: Site, to: Site) -> Advice {
   Advice {
     from,
     to,
-    from_mast: least_height(height => is_clear(area, Antenna { ..start, height }, end)),
-    to_mast: least_height(height => is_clear(area, start, Antenna { ..end, height })),
+    from_mast: least_height(height => is_clear(survey, Antenna { ..start, height }, end)),
+    to_mast: least_height(height => is_clear(survey, start, Antenna { ..end, height })),
   }
 }
 
 // Heights are tried by the table's own test, since a formula for them could round the other way.
-fn is_clear(area: Survey, from: Antenna, to: Antenna) -> Bool {
-  Link(area.terrain, from, to, area.radio.frequency).class(area.radio.required) == :clear
+fn is_clear(survey: Survey, from: Antenna, to: Antenna) -> Bool {
+  Link(survey.terrain, from, to, survey.radio.frequency).class(survey.radio.required) == :clear
 }
 
 // Raising an antenna lifts the sight line all along the path, and leaves the zone's radius alone.
@@ -113,7 +114,7 @@ fn least_height(is_enough: pure fn(Height) -> Bool) -> Mast {
 
 // Nobody is sent up a mast, or told to give up, for a link whose ground hasn't all been surveyed.
 pub proof fn masts_are_unknown_across_a_hole(
-  area: Survey,
+  survey: Survey,
   from: Site,
   to: Site,
   step: Coordinate,
@@ -121,16 +122,16 @@ pub proof fn masts_are_unknown_across_a_hole(
 ) {
   spec path = Profile { from: from.antenna.cell, to: to.antenna.cell }
 
-  require area.terrain.grid.has(path.from), area.terrain.grid.has(path.to)
-  require not area.terrain.is_hole(path.from), not area.terrain.is_hole(path.to)
+  require survey.terrain.grid.has(path.from), survey.terrain.grid.has(path.to)
+  require not survey.terrain.is_hole(path.from), not survey.terrain.is_hole(path.to)
   require step <= path.steps(), path.has_share(cell, step)
-  require area.terrain.grid.has(cell), area.terrain.is_hole(cell)
+  require survey.terrain.grid.has(cell), survey.terrain.is_hole(cell)
 
-  claim if advise(area, from, to) returns advice {
+  claim if advise(survey, from, to) returns advice {
     advice.from_mast is :unknown and advice.to_mast is :unknown
   }
 
-  if Link(area.terrain, from.antenna, to.antenna, area.radio.frequency) returns direct {
-    link.no_link_is_open_across_a_hole(direct, area.radio.required, step, cell)
+  if Link(survey.terrain, from.antenna, to.antenna, survey.radio.frequency) returns direct {
+    link.no_link_is_open_across_a_hole(direct, survey.radio.required, step, cell)
   }
 }

@@ -22,8 +22,8 @@ fn end_to_end(
   Survey { terrain: ground, radio, sites, receiver_height: 10.0 }
 }
 
-fn figures(area: Survey) -> List<(Mast, Mast)> {
-  advise_all(area, area.hops()).map(advice => (advice.from_mast, advice.to_mast))
+fn figures(survey: Survey) -> List<(Mast, Mast)> {
+  advise_all(survey, survey.hops()).map(advice => (advice.from_mast, advice.to_mast))
 }
 
 test "a hill in the middle takes twice its shortfall at either end" {
@@ -98,8 +98,8 @@ test "each figure is the height that the textbook gives, rounded up" (
   frequency: Megahertz = each(0.003, 146.0, 5800.0)
   radio = Radio { frequency, required }
   (start, end) = (F64(from) / 8.0, F64(to) / 8.0)
-  area = end_to_end(strip(ground, cell_size), start, end, radio)
-  advice = advise(area, area.sites[0], area.sites[1])
+  survey = end_to_end(strip(ground, cell_size), start, end, radio)
+  advice = advise(survey, survey.sites[0], survey.sites[1])
   expect_rounded_up(advice.from_mast, model_height(ground, cell_size, end, radio))
   expect_rounded_up(advice.to_mast, model_height(ground.reversed(), cell_size, start, radio))
 }

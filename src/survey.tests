@@ -7,11 +7,13 @@ const small = Grid { width: 6, height: 5 }
 
 type Column = Int where 0 <= it < 6
 type Row = Int where 0 <= it < 5
-data Mast { role: Role, x: Column, y: Row, height: u8 }
-type Masts = List<Mast> where it.size <= 5
+
+// A generated place for a site.
+data Pin { role: Role, x: Column, y: Row, height: u8 }
+type Pins = List<Pin> where it.size <= 5
 
 // These hills are low enough that all three classes are common at these frequencies.
-data Scene { seed: u64, masts: Masts, required: Percent, receiver_height: u8 }
+data Scene { seed: u64, pins: Pins, required: Percent, receiver_height: u8 }
 
 const frequencies: List<Megahertz> = [50.0, 915.0]
 
@@ -24,8 +26,8 @@ fn Scene.survey(self, frequency: Megahertz) -> Survey {
     roughness: 45.0,
   }
 
-  sites = List.filled_by(@masts.size, index => {
-    Mast { role, x, y, height } = @masts[index]
+  sites = List.filled_by(@pins.size, index => {
+    Pin { role, x, y, height } = @pins[index]
     Site {
       name: "{index}",
       role,
@@ -42,13 +44,13 @@ fn Scene.survey(self, frequency: Megahertz) -> Survey {
 }
 
 test "each cell has the best class that the table would give a station there" (scene: Scene) {
-  area = scene.survey(each(frequencies))
-  map = area.coverage()
+  survey = scene.survey(each(frequencies))
+  map = survey.coverage()
   for index in 0..small.cell_count() {
     cell = small.cell_at(index)
-    antenna = Antenna { cell, height: area.receiver_height }
+    antenna = Antenna { cell, height: survey.receiver_height }
     probe = Site { name: "probe", role: :receiver, antenna }
-    hops = Survey { ..area, sites: area.sites + [probe] }.hops()
+    hops = Survey { ..survey, sites: survey.sites + [probe] }.hops()
     heard = hops.filter(hop => hop.from.role == :transmitter and hop.to == probe)
     expect map.class(cell) == (heard.max_by(hop => hop.class.rank)?.class else :blocked)
   }
@@ -62,7 +64,7 @@ test "asking for less clearance never makes a cell worse" (scene: Scene, other: 
 }
 
 test "the table has each pair of sites once, in order, whatever their roles" (scene: Scene) {
-  count = scene.masts.size
+  count = scene.pins.size
   var pairs = List<(Text, Text)>()
   for first in 0..count {
     for second in first + 1..count { pairs.push(("{first}", "{second}")) }
@@ -72,9 +74,9 @@ test "the table has each pair of sites once, in order, whatever their roles" (sc
 }
 
 test "listing the sites backward changes no link's class or clearance" (scene: Scene) {
-  area = scene.survey(each(frequencies))
-  backward = Survey { ..area, sites: area.sites.reversed() }.hops()
-  for hop in area.hops() {
+  survey = scene.survey(each(frequencies))
+  backward = Survey { ..survey, sites: survey.sites.reversed() }.hops()
+  for hop in survey.hops() {
     back = backward.first_where(other => other.from == hop.to and other.to == hop.from)
       else panic("each pair is listed")
     expect back.class == hop.class and back.worst?.clearance == hop.worst?.clearance

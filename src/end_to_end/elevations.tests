@@ -75,11 +75,11 @@ test "generated heights give the same report and map from a file" (seed: u64, wi
   heights = List.filled_by(map.cell_count(), index => "{ground.height(map.cell_at(index))}")
   file = header(width, 7, cell_size: 200) + heights.join(" ")
   hills = "-o hills.ppm --seed {seed} --width {width} --height 7 --cell-size 200"
-  survey = "-f 146 --no-marks -t a,0,0,30 -r b,{width - 1},6,5 -r c,{width / 2},3,20"
+  options = "-f 146 --no-marks -t a,0,0,30 -r b,{width - 1},6,5 -r c,{width / 2},3,20"
   with_tool(() => {
     write_file("hills.asc", file)
-    from_file = run_command("{on_file} {survey}")
-    expect from_file.exit_code == 0 and from_file == run_command("{hills} {survey}")
+    from_file = run_command("{on_file} {options}")
+    expect from_file.exit_code == 0 and from_file == run_command("{hills} {options}")
     expect read_file_bytes("map.ppm") == read_file_bytes("hills.ppm")
   })
 }

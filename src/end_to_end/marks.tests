@@ -4,7 +4,7 @@ import ../main { amber, gray, green, map_pixel, with_tool }
 
 test "the map shows the sites and links, unless --no-marks is given" with scenarios {
   // From the tower, Farm is clear, and Mill partially obstructed with its worst point halfway.
-  area = "-o map.ppm --relief 0 --width 60 --height 40 --cell-size 400 -f 299.792458"
+  options = "-o map.ppm --relief 0 --width 60 --height 40 --cell-size 400 -f 299.792458"
   sites = "-t Tower,5,5,40 -r Farm,5,35,140 -r Mill,55,5,40 -r Pit,55,35,0"
   (white, red) = ([255, 255, 255], [214, 24, 40])
   marked = [
@@ -16,10 +16,10 @@ test "the map shows the sites and links, unless --no-marks is given" with scenar
   ]
 
   with_tool(() => {
-    with_marks = run_command("{area} {sites}")
+    with_marks = run_command("{options} {sites}")
     for (x, y, color) in marked { expect map_pixel(x, y, 60, 40) == color }
 
-    expect run_command("{area} {sites} --no-marks") == with_marks
+    expect run_command("{options} {sites} --no-marks") == with_marks
     for (x, y, _) in marked { expect [green, amber, gray].has(map_pixel(x, y, 60, 40)) }
   })
 }
@@ -45,10 +45,10 @@ test "a number with crosses on every side goes where it hides none" with scenari
     C     D   0.79 km  partially obstructed  17,9        0.23 km  2.9 m   7.3 m      39.1%
 
     """
-  area = "-o map.ppm -f 915 --width 120 --height 90 --relief 0"
+  options = "-o map.ppm -f 915 --width 120 --height 90 --relief 0"
   sites = "-t A,84,24,10 -r B,114,87,3 -r C,21,2,2 -r D,8,25,5"
   with_tool(() => {
-    expect run_command("{area} {sites}") == CommandResult { stdout: expected }
+    expect run_command("{options} {sites}") == CommandResult { stdout: expected }
 
     // A whole cross has 33 red pixels in its square of 7 x 7.
     square = List.filled_by(49, index => map_pixel(29 + index % 7, 3 + index / 7, 120, 90))

@@ -219,11 +219,13 @@ test "a path that misses the file's holes can have none, and never unknown" with
   expect_file_report(file, "-f 50 -t Tower,0,0,40 -r Truck,0,2,0 -r Farm,4,0,10 --masts", expected)
 }
 
-type Place = Int where 0 <= it < 8
-data Station { x: Place, y: Place, height: u8 }
+type Position = Int where 0 <= it < 8
+
+// A generated place for a site.
+data Pin { x: Position, y: Position, height: u8 }
 
 // These heights have hundredths, so they're often between two figures.
-fn Station.option(self, name: Str, height: Str? = none) -> Text {
+fn Pin.option(self, name: Str, height: Str? = none) -> Text {
   given = "{F64(@height) / 20.0}"
   "-r {name},{@x},{@y},{height else given}"
 }
@@ -232,13 +234,13 @@ const small_hills = "-o map.ppm -f 146 --width 8 --height 8 --cell-size 400"
 
 test "a printed height makes its link clear, and a tenth less doesn't" (
   seed: u64,
-  a: Station,
-  b: Station,
+  a: Pin,
+  b: Pin,
   required: Percent,
 ) with scenarios {
-  area = "{small_hills} --seed {seed} --clearance {required}"
+  options = "{small_hills} --seed {seed} --clearance {required}"
   with_tool(() => {
-    printed = run_command("{area} --masts {a.option("a")} {b.option("b")}").stdout
+    printed = run_command("{options} --masts {a.option("a")} {b.option("b")}").stdout
     expect printed.contains("Heights") != printed.contains("km  clear")
     (_, some(section)) = printed.cut_text("To's antenna\n") else return
 
@@ -255,18 +257,15 @@ test "a printed height makes its link clear, and a tenth less doesn't" (
           "{a.option("a")} {b.option("b", text)}"
         }
 
-        retried = run_command("{area} {sites}")
+        retried = run_command("{options} {sites}")
         expect retried.exit_code == 0 and retried.stdout.contains("km  clear") == is_clear
       }
     }
   })
 }
 
-test "--masts changes nothing in the map or in the rest of the report" (
-  seed: u64,
-  a: Station,
-  b: Station,
-) with scenarios {
+test "--masts changes nothing in the map or in the rest of the report" (seed: u64, a: Pin, b: Pin)
+    with scenarios {
   command = "{small_hills} --seed {seed} -t Knob,3,4,20 {a.option("a")} {b.option("b")}"
   with_tool(() => {
     without = run_command(command)

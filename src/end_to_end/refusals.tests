@@ -40,9 +40,9 @@ fn repeat_refusal(option: Str) -> CommandResult {
 }
 
 test "a second frequency is refused" with scenarios {
-  area = "-o map.ppm -f 146 --width 40 --height 2 --relief 0 -t A,0,0,5 -r B,39,0,5"
+  options = "-o map.ppm -f 146 --width 40 --height 2 --relief 0 -t A,0,0,5 -r B,39,0,5"
   with_tool(() => {
-    expect run_command("{area} --frequency 915") == repeat_refusal("--frequency")
+    expect run_command("{options} --frequency 915") == repeat_refusal("--frequency")
     expect read_file_bytes("map.ppm") is none
   })
 }
