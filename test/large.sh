@@ -1,6 +1,7 @@
 #!/bin/sh
 # Runs large maps through the built program, $PROGRAM, and checks the size of each file.
 set -eu
+. "$(dirname "$0")/helpers.sh"
 
 # Takes the width and the height, and then any other options.
 check_map() {
@@ -8,10 +9,7 @@ check_map() {
   height=$2
   shift 2
   "$PROGRAM" -o map.ppm -f 915 --width "$width" --height "$height" "$@" > out
-  printf 'P6\n%s %s\n255\n' "$width" "$height" > header
-  head -n 3 map.ppm | cmp - header
-  body=$(($(wc -c < map.ppm) - $(wc -c < header)))
-  [ "$body" -eq $((width * height * 3)) ] || { echo "$width x $height: $body bytes"; exit 1; }
+  expect_picture map.ppm "$width" "$height"
 }
 
 # 101 sites have 5,050 links.

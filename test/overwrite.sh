@@ -2,6 +2,7 @@
 # The elevation file is never changed, by whatever name the output leads to it. This runs the built
 # program, $PROGRAM, since it needs real links and descriptors.
 set -eu
+. "$(dirname "$0")/helpers.sh"
 
 printf 'ncols 2\nnrows 1\nxllcorner 0\nyllcorner 0\ncellsize 30\n10 11\n' > original
 cp original hills.asc
@@ -9,7 +10,6 @@ mkdir folder
 ln -s hills.asc soft-link
 ln hills.asc hard-link
 ln -s .. folder/up
-status=0
 
 # Takes the values of --elevations and --out.
 survey() {
@@ -18,13 +18,9 @@ survey() {
 
 # Takes the exit code that a command should have, some text from its message, and the command.
 check() {
-  code=0
-  eval "$3" 2> errors || code=$?
-  if [ "$code" -ne "$1" ] || ! grep -qF -- "$2" errors || [ -e map.ppm ]; then
-    echo "expected exit code $1, '$2' and no map from: $3, but got $code: $(cat errors)"
-    status=1
-  fi
-
+  expect_exit "$1" "$3"
+  expect_text errors "$2"
+  [ ! -e map.ppm ] || fail "expected no map from: $3"
   cmp original hills.asc
 }
 
@@ -48,5 +44,3 @@ survey hills.asc expected.ppm > expected.txt
 cat hills.asc | survey /dev/stdin /dev/stdout 2> report | cmp - expected.ppm
 cmp report expected.txt
 survey hills.asc /dev/fd/3 3>&1 > report | cmp - expected.ppm
-
-exit "$status"

@@ -1,21 +1,14 @@
 #!/bin/sh
 # Runs README.md's four examples, as they're written there, through the built program, $PROGRAM.
 set -eu
+. "$(dirname "$0")/helpers.sh"
 readme="$(dirname "$0")/../README.md"
 
 # Takes an example's number, and runs it.
 run_example() {
   arguments=$(sed -n 's|^    tmp/main ||p' "$readme" | sed -n "$1p")
-  [ -n "$arguments" ] || { echo "README.md has no example $1"; exit 1; }
+  [ -n "$arguments" ] || fail "README.md has no example $1"
   "$PROGRAM" $arguments > out
-}
-
-# Takes a PPM file's name, width and height.
-expect_picture() {
-  printf 'P6\n%s %s\n255\n' "$2" "$3" > header
-  head -n 3 "$1" | cmp - header
-  body=$(($(wc -c < "$1") - $(wc -c < header)))
-  [ "$body" -eq $(($2 * $3 * 3)) ] || { echo "$1: $body bytes"; exit 1; }
 }
 
 # Takes a fenced block's number, and prints it.

@@ -2,6 +2,7 @@
 # Wherever --out and standard output lead, the map and the report both arrive whole and unmixed.
 # This runs the built program, $PROGRAM, since it needs real pipes, links and descriptors.
 set -eu
+. "$(dirname "$0")/helpers.sh"
 
 # Takes the value of --out.
 survey() {
@@ -40,15 +41,9 @@ check 'survey map > map 2> report'
 check 'survey link-to-map > map 2> report'
 
 # A report that can't be written is an error, on either stream.
-check_lost_report() {
-  code=0
-  eval "$1" || code=$?
-  [ "$code" -eq 1 ] || { echo "expected exit code 1, but got $code from: $1"; status=1; }
-}
-
 if [ -e /dev/full ]; then
-  check_lost_report 'survey map > /dev/full 2> errors'
-  check_lost_report 'survey /dev/stdout > map 2> /dev/full'
+  expect_exit 1 'survey map > /dev/full'
+  expect_exit 1 'survey /dev/stdout > map 2> /dev/full'
 fi
 
 exit "$status"
