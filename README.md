@@ -47,38 +47,40 @@ It exits with 2 for a bad option, site or elevation file, and then writes no map
 The model is geometry alone, over an earth of 4/3 its real radius. It has no trees, buildings or signal strength.
 
 ## Real ground
-`--elevations` reads the ESRI ASCII grid that mapping tools export. Here is a small one, hills.asc:
+`--elevations` reads the ESRI ASCII grid that mapping tools export. samples/valley.asc is a made-up one, 6 km by 4 km, with a hill in the west, a ridge in the east, and a patch in the north that has no heights. It begins with this header:
 
 ```
-ncols 6
-nrows 4
-xllcorner 499950
-yllcorner 4099950
-cellsize 100
+ncols 120
+nrows 80
+xllcorner 500000
+yllcorner 4100000
+cellsize 50
 NODATA_value -9999
-240 231 226 221 210 204
-232 226 222 219 212 206
-228 222 -9999 214 207 203
-215 214 211 209 204 201
 ```
 
-    tmp/main -o real.ppm -f 915 --elevations hills.asc -t Knob,0,0,12 -r School,500350E,4100050N,8 -r Farm,3,3,6
+    tmp/main -o real.ppm -f 915 --elevations samples/valley.asc -t Knob,22,26,12 -r School,502730E,4101010N,8 -r Farm,100,36,6 -r Mill,84,6,6
 
 ```
-Terrain: 6 x 4 cells of 100 m, highest at 0,0 (240.0 m)
-Coverage at 10 m above the ground: 75.0% clear, 0.0% partially obstructed, 0.0% blocked, 25.0% unknown
+Terrain: 120 x 80 cells of 50 m, highest at 22,24 (84.0 m)
+Coverage at 10 m above the ground: 50.5% clear, 35.0% partially obstructed, 9.3% blocked, 5.2% unknown
 
-#  Site    Role         Cell   Ground  Antenna
-1  Knob    transmitter  0,0   240.0 m   12.0 m
-2  School  receiver     4,2   207.0 m    8.0 m
-3  Farm    receiver     3,3   209.0 m    6.0 m
+#  Site    Role         Cell    Ground  Antenna
+1  Knob    transmitter  22,26   84.0 m   12.0 m
+2  School  receiver     54,59   12.0 m    8.0 m
+3  Farm    receiver     100,36   7.0 m    6.0 m
+4  Mill    receiver     84,6    11.0 m    6.0 m
 
 Links at 915 MHz, which need 60% of the first Fresnel zone:
-From    To       Length  Class    Worst cell       At    Gap   Zone  Clearance
-Knob    School  0.45 km  clear    3,2         0.34 km  7.7 m  5.2 m     147.8%
-Knob    Farm    0.42 km  unknown
-School  Farm    0.14 km  clear    3,3         0.08 km  6.9 m  3.4 m     203.5%
+From    To       Length  Class                 Worst cell       At      Gap    Zone  Clearance
+Knob    School  2.30 km  clear                 26,30       0.28 km    8.6 m   9.0 m      96.3%
+Knob    Farm    3.93 km  partially obstructed  80,33       2.92 km    4.2 m  15.7 m      27.0%
+Knob    Mill    3.26 km  unknown
+School  Farm    2.57 km  blocked               72,50       1.01 km  -30.8 m  14.2 m    -217.7%
+School  Mill    3.05 km  partially obstructed  68,34       1.44 km    3.3 m  15.8 m      20.9%
+Farm    Mill    1.70 km  blocked               91,20       0.91 km   -6.4 m  11.8 m     -54.2%
 ```
+
+In real.ppm, the valley is mostly green, the ridge casts a gray shadow with an amber edge, and a purple wedge spreads out behind the missing patch.
 
 The header has a key and a number on each line, in any order and letter case. `xllcorner` and `yllcorner` give the grid's south-west corner, or `xllcenter` and `yllcenter` the center of the cell there. `NODATA_value` is optional. Exactly `ncols` x `nrows` heights follow, north row first and west to east, from -1,000 to 10,000. **Everything is in meters,** so convert a grid that's in degrees first, for example to UTM. A malformed file is refused, with its line and what's wrong.
 

@@ -2,7 +2,8 @@
 # Runs README.md's four examples, as they're written there, through the built program, $PROGRAM.
 set -eu
 . "$(dirname "$0")/helpers.sh"
-readme="$(dirname "$0")/../README.md"
+top="$(dirname "$0")/.."
+readme="$top/README.md"
 
 # Takes an example's number, and runs it.
 run_example() {
@@ -26,11 +27,19 @@ run_example 2
 head -n 1 out | grep -E '^Terrain: 800 x 600 cells of 50 m, highest at [0-9]+,[0-9]+ '
 expect_picture hills.ppm 800 600
 
-# The third reads the second block, and prints the third.
-block 2 > hills.asc
+# The third reads a sample that begins with the second block, and prints the third.
+mkdir samples
+cp "$top/samples/valley.asc" samples
+head -n 6 samples/valley.asc > sample_header
+block 2 | diff - sample_header
 run_example 3
 block 3 | diff - out
-expect_picture real.ppm 6 4
+expect_picture real.ppm 120 80
+
+# Its coverage can be seen, since the marks' white, red and ink take under a fifth of the pixels.
+marked=$(tail -c $((120 * 80 * 3)) real.ppm | od -An -v -tu1 -w3 \
+  | grep -cE '^ +(255 255 255|214 +24 +40|20 +24 +36)$')
+[ "$marked" -lt $((120 * 80 / 5)) ] || fail "the marks cover $marked pixels of real.ppm"
 
 # The fourth draws the first one's map, and adds the fourth block to its report.
 mv map.ppm first.ppm

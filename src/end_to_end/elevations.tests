@@ -187,6 +187,35 @@ test "a slanting link is unknown if a hole has any share in its ground" with sce
   expect_file_report(file, "-f 146 --receiver-height 3 {sites}", expected)
 }
 
+test "a hole makes only the links that cross it unknown" with scenarios {
+  heights = """
+    240 231 226 221 210 204
+    232 226 222 219 212 206
+    228 222 -9999 214 207 203
+    215 214 211 209 204 201
+
+    """
+  file = header(6, 4, cell_size: 100, corner: (499_950, 4_099_950), no_data: -9999) + heights
+  expected = """
+    Terrain: 6 x 4 cells of 100 m, highest at 0,0 (240.0 m)
+    Coverage at 10 m above the ground: 75.0% clear, 0.0% partially obstructed, 0.0% blocked, 25.0% unknown
+
+    #  Site    Role         Cell   Ground  Antenna
+    1  Knob    transmitter  0,0   240.0 m   12.0 m
+    2  School  receiver     4,2   207.0 m    8.0 m
+    3  Farm    receiver     3,3   209.0 m    6.0 m
+
+    Links at 915 MHz, which need 60% of the first Fresnel zone:
+    From    To       Length  Class    Worst cell       At    Gap   Zone  Clearance
+    Knob    School  0.45 km  clear    3,2         0.34 km  7.7 m  5.2 m     147.8%
+    Knob    Farm    0.42 km  unknown
+    School  Farm    0.14 km  clear    3,3         0.08 km  6.9 m  3.4 m     203.5%
+
+    """
+  sites = "-t Knob,0,0,12 -r School,500350E,4100050N,8 -r Farm,3,3,6"
+  expect_file_report(file, "-f 915 {sites}", expected)
+}
+
 test "one hole is enough for a fourth share, even if that rounds to nothing" with scenarios {
   file = header(50, 50, cell_size: 30, no_data: 9) + "9{" 0".repeat(2499)}"
   with_tool(() => {
