@@ -30,8 +30,14 @@ pub fn parse(bytes: [u8]) -> Elevations {
   Elevations { terrain: ground, frame }
 }
 
-// Reads exactly one height for each cell.
-fn read_heights(take words: Words, grid: Grid, cell_size: Length, no_data: NoData?) -> Terrain {
+// Reads exactly one height for each cell. This and `refuse_swapped` are inline, since their loops
+// are otherwise a few percent slower.
+inline fn read_heights(
+  take words: Words,
+  grid: Grid,
+  cell_size: Length,
+  no_data: NoData?,
+) -> Terrain {
   ground = Terrain.in_order(grid, cell_size, index => {
     word = words.next()
       else fail words.error("the file ends after {index} of its {size_text(grid)} heights")
@@ -54,7 +60,7 @@ fn refuse_all_holes(header: Header, ground: Terrain) {
 }
 
 // This counts on the file having the right number of heights.
-fn refuse_swapped(header: Header, grid: Grid, heights: Words) {
+inline fn refuse_swapped(header: Header, grid: Grid, heights: Words) {
   if not looks_swapped(grid, heights) { return }
 
   shape = "{grid.width} lines of {grid.height}"
